@@ -1,0 +1,3 @@
+# Trail Maps That Join
+
+A TCP server that updates a hiker's map regions, and keeps their trails connected. See SPEC.md.

@@ -1,0 +1,83 @@
+// Handles one connection. A write gets its reply only once it's safely on disk, and a read sees
+// only what's on disk.
+import error
+import net
+import server/auth_throttle
+import server/config
+import server/listener { Connection }
+import server/rules
+import ./pieces { Checksum, Piece, PieceSize }
+import ./refusal { Refusal }
+import ./replies
+import ./requests
+import ./state { database }
+
+const max_line_size = 512
+
+pub const options: listener.Options = listener.Options {
+  request_read_timeout: 2m,
+  shutdown_timeout: 4s,
+}
+
+// Shows that this connection has given a publisher's token.
+check Publisher { name: Text }
+
+pub fn handle_connection(edit connection: Connection, publishers: config.Tokens) {
+  var publisher: Publisher? = none
+  loop {
+    connection.mark_idle()  // A shutdown doesn't wait for a connection that is between requests.
+    answer_request(edit connection, publishers, edit publisher) catch e {
+      match e {
+        listener.EndReason(reason) => fail reason
+        Refusal(reason) => {
+          connection.send(replies.refusal(reason))
+
+          // The rest of such a request is unread, and mustn't be taken for commands.
+          if reason is :bad | :denied { return }
+        }
+        error.Error(failure) => {
+          Log.line("the store failed: {failure}")
+          return connection.send("ERR down\n")
+        }
+      }
+    }
+  }
+}
+
+// The listener calls this whenever a connection ends, unless handle_connection returned normally.
+pub fn send_goodbye(socket: net.Conn, reason: listener.EndReason) {
+  match reason {
+    :full => _ = Net.write(socket, replies.refusal(:busy))
+    :too_long => _ = Net.write(socket, replies.refusal(:bad))
+    :draining | :idle | :stopped(_) | :closed | :aborted => {}
+  }
+}
+
+fn answer_request(
+  edit connection: Connection,
+  publishers: config.Tokens,
+  edit publisher: Publisher?,
+) {
+  match requests.parse_command(connection.read_line(max_line_size)) {
+    :auth(token) => {
+      publisher = sign_in(connection.socket, token, publishers)
+      connection.send("OK\n")
+    }
+    :put(size, checksum) => put(edit connection, publisher else fail Refusal.denied, size, checksum)
+  }
+}
+
+fn sign_in(socket: net.Conn, token: Str, publishers: config.Tokens) -> Publisher {
+  match auth_throttle.verify_token_text(socket, token, publishers) {
+    :valid(name) => Publisher { name }
+    :invalid | :try_later => fail Refusal.denied
+  }
+}
+
+fn put(edit connection: Connection, _by: Publisher, size: PieceSize, checksum: Checksum) {
+  bytes = connection.read_exact(size)
+  if not connection.read_line(max_line_size).is_empty() { fail Refusal.bad }
+  piece = Piece.checked(checksum, bytes) else fail Refusal.checksum
+  database.change(rules.no_caller(), (state, _) => state.add_piece(piece))
+  connection.send("OK\n")
+}
