@@ -1,0 +1,89 @@
+// Regions, their border crossings, and what it means for a map to be joined.
+
+pub type Name = Text where is_name(it)
+pub type Region = Name
+
+// Editions are numbered across the whole atlas. Each one revises some of its regions.
+pub type Edition = Int where it >= 1
+
+// In millionths of a degree, so that both sides of a border can name exactly the same point.
+pub type Latitude = Int where -90_000_000 <= it <= 90_000_000
+pub type Longitude = Int where -180_000_000 <= it <= 180_000_000
+
+// A point where a trail passes from one region into another.
+pub data Crossing { trail: Name, latitude: Latitude, longitude: Longitude }
+
+// A region's crossings, by the neighbor that they lead to.
+pub type Borders = Map<Region, Set<Crossing>>
+
+// A region as one edition drew it.
+pub data Revision { edition: Edition, borders: Frozen<Borders> }
+
+// Some regions, with one revision of each, as a device holds them.
+pub type TrailMap = Map<Region, Revision>
+
+// A trail that leaves `region` at `crossing`, and doesn't go on in `neighbor`.
+pub data Tear { region: Region, neighbor: Region, crossing: Crossing }
+
+const no_crossings: Set<Crossing> = Set()
+
+fn is_name(text: Str) -> Bool {
+  1 <= text.size <= 64 and text.bytes.all(c => c is 'a'..='z' | '0'..='9' | '-')
+}
+
+pub fn Revision.border(self, neighbor: Region) -> read Set<Crossing> {
+  @borders.get(neighbor) else no_crossings
+}
+
+// Any two of the map's regions list the same crossings between them. A trail may end at the border
+// of a region that the map doesn't have.
+pub spec fn is_joined(map: TrailMap) -> Bool {
+  every a, first in map {
+    every b, second in map { first.border(b) == second.border(a) }
+  }
+}
+
+pub fn find_tear(map: TrailMap) -> Tear? {
+  claim (result is none) == is_joined(map)
+
+  for region, revision in map {
+    if find_loose_end(map, region, revision) is some(tear) { return tear }
+  }
+
+  none
+}
+
+fn find_loose_end(map: TrailMap, region: Region, revision: Revision) -> Tear? {
+  claim if result is some(tear) {
+    map.get(tear.neighbor) is some(other) and revision.border(tear.neighbor) != other.border(region)
+  }
+
+  claim if result is none {
+    every neighbor, other in map { is_within(revision.border(neighbor), other.border(region)) }
+  }
+
+  for neighbor, crossings in revision.borders.value {
+    other = map.get(neighbor) else continue
+    if find_missing(crossings, other.border(region)) is some(crossing) {
+      return Tear { region, neighbor, crossing }
+    }
+  }
+
+  none
+}
+
+spec fn is_within(crossings: Set<Crossing>, others: Set<Crossing>) -> Bool {
+  every crossing in crossings { others.has(crossing) }
+}
+
+// Returns one of `crossings` that `others` lacks.
+fn find_missing(crossings: Set<Crossing>, others: Set<Crossing>) -> Crossing? {
+  claim if result is some(crossing) { crossings.has(crossing) and not others.has(crossing) }
+  claim if result is none { is_within(crossings, others) }
+
+  for crossing in crossings {
+    if not others.has(crossing) { return crossing }
+  }
+
+  none
+}
