@@ -1,6 +1,13 @@
 // Why a request was refused. A refused request changes nothing.
+import ./maps { Edition, Tear }
+import ./pieces { Checksum }
+
 pub type Refusal =
-  | bad       // A line isn't one that can come here, or a word in it is malformed or out of range.
-  | denied    // The token is wrong, or the request needs one.
-  | checksum  // A piece's bytes don't match its checksum.
-  | busy      // The server has no room for this request now.
+  | bad                     // A line can't come here, is malformed, or is over a limit.
+  | denied                  // The token is wrong, or the request needs one.
+  | checksum                // A piece's bytes don't match its checksum.
+  | busy                    // The server has no room for this request now.
+  | edition(next: Edition)  // Only this edition can be published next.
+  | missing(Checksum)       // An edition lists a piece that hasn't been stored.
+  | full                    // The atlas would have too many regions.
+  | torn(Tear)              // The new edition doesn't join up.

@@ -1,4 +1,6 @@
 // Writes the lines that the server sends. README.md lists them.
+import codec
+import ./maps { Crossing }
 import ./refusal { Refusal }
 
 pub fn refusal(reason: Refusal) -> Text {
@@ -7,7 +9,15 @@ pub fn refusal(reason: Refusal) -> Text {
     :denied => "denied"
     :checksum => "checksum"
     :busy => "busy"
+    :edition(next) => "edition {next}"
+    :missing(checksum) => "missing {codec.hex(checksum)}"
+    :full => "full"
+    :torn(tear) => "torn {tear.region} {tear.neighbor} {crossing_words(tear.crossing)}"
   }
 
   "ERR {why}\n"
+}
+
+fn crossing_words(crossing: Crossing) -> Text {
+  "{crossing.trail} {crossing.latitude} {crossing.longitude}"
 }

@@ -1,4 +1,5 @@
 // Short ways to write maps in tests.
+import ./atlas { Atlas }
 import ./maps { Borders, Crossing, Edition, Latitude, Region, Revision }
 
 // Tests mostly use one trail, and tell its crossings apart by their latitudes.
@@ -18,4 +19,12 @@ pub fn borders_of(crossings: [(Region, Latitude)]) -> Borders {
 
 pub fn revision_of(edition: Edition, crossings: [(Region, Latitude)]) -> Revision {
   Revision { edition, borders: Frozen.of(borders_of(crossings)) }
+}
+
+// Publishes the next edition, which revises these regions.
+pub fn publish(edit atlas: Atlas, revised: [(Region, List<(Region, Latitude)>)]) {
+  atlas.publish(
+    atlas.edition + 1,
+    Map.of(revised, ((region, crossings)) => (region, Frozen.of(borders_of(crossings)))),
+  )
 }
