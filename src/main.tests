@@ -1,6 +1,7 @@
 // These tests run the real main on a simulated network, disk and clock.
 import codec
 import sha256
+import tasks
 import server/scenarios { checkpoint, count_writes_containing, send_sigterm, write_bytes }
 
 with scenarios
@@ -33,6 +34,20 @@ fn put_request(piece: Str) -> Text { "PUT {piece.size} {checksum_of(piece)}\n{pi
 
 fn sign_in(connection: Str) { expect send(connection, "AUTH {token}\n") == "OK\n" }
 
+// Stores the pieces, and returns the lines that list them.
+fn put_pieces(pieces: [Str]) -> Text {
+  for piece in pieces { expect send("publisher", put_request(piece)) == "OK\n" }
+  pieces.map(piece => "PIECE {checksum_of(piece)}\n").join("")
+}
+
+// Returns a PUBLISH in which the trail from ridge to valley crosses at this latitude.
+fn reroute(edition: Int, latitude: Int, ridge_pieces: [Str], valley_pieces: [Str]) -> Text {
+  "PUBLISH {edition}\n"
+    + "REGION ridge\nCROSS valley high-route {latitude} 70\n{put_pieces(ridge_pieces)}"
+    + "REGION valley\nCROSS ridge high-route {latitude} 70\n{put_pieces(valley_pieces)}"
+    + "END\n"
+}
+
 // ## Pieces
 
 test "a piece is stored only if it matches its checksum, and can be sent twice" {
@@ -46,10 +61,11 @@ test "a piece is stored only if it matches its checksum, and can be sent twice" 
   })
 }
 
-test "only a publisher can store a piece" {
+test "only a publisher can store a piece or publish" {
   with_server(() => {
     sign_in("publisher")
     expect is_closed_after(put_request("summit"), "ERR denied\n")
+    expect is_closed_after("PUBLISH 1\nREGION ridge\nEND\n", "ERR denied\n")
     expect is_closed_after("AUTH guess\n{put_request("summit")}", "ERR denied\n")
     expect count_writes_containing("summit") == 0
   })
@@ -58,6 +74,65 @@ test "only a publisher can store a piece" {
 test "a server that was given no tokens has no publishers" {
   scenarios.run(main, settings: ["--listen", "127.0.0.1:8090"], () => {
     expect is_closed_after("AUTH {token}\n", "ERR denied\n")
+  })
+}
+
+// ## Editions
+
+test "a published edition is listed, even after a power failure" {
+  with_server(() => {
+    expect send("hiker", "LIST\n") == "OK 0\nEND\n"
+    sign_in("publisher")
+    expect send("publisher", reroute(1, 10, ["r1"], ["v1"])) == "OK\n"
+    expect send("publisher", "PUBLISH 2\nREGION coast\nEND\n") == "OK\n"
+
+    scenarios.power_loss()
+    scenarios.start([])
+    expect send("later", "LIST\n") == "OK 2\nREGION coast 2\nREGION ridge 1\nREGION valley 1\nEND\n"
+  })
+}
+
+test "a refused edition changes nothing, and the reply says what to mend" {
+  with_server(() => {
+    sign_in("publisher")
+    expect send("publisher", reroute(1, 10, [], [])) == "OK\n"
+    expect send("publisher", reroute(3, 20, [], [])) == "ERR edition 2\n"
+    expect send("publisher", "PUBLISH 2\nREGION ridge\nCROSS valley high-route 20 70\nEND\n")
+      == "ERR torn ridge valley high-route 20 70\n"
+    expect send("publisher", "PUBLISH 2\nREGION coast\nPIECE {checksum_of("c2")}\nEND\n")
+      == "ERR missing {checksum_of("c2")}\n"
+    expect send("hiker", "LIST\n") == "OK 1\nREGION ridge 1\nREGION valley 1\nEND\n"
+  })
+}
+
+test "when two publishers send the same edition at once, one of them is refused" {
+  with_server(() => {
+    for name in ["coast", "ridge"] { sign_in(name) }
+    replies = simulate(only: [], () => {
+      tasks.map(["coast", "ridge"], name => send(name, "PUBLISH 1\nREGION {name}\nEND\n"))
+    })
+
+    expect replies.sorted() == ["ERR edition 2\n", "OK\n"]
+    winner = if replies[0] == "OK\n" { "coast" } else { "ridge" }
+    expect send("hiker", "LIST\n") == "OK 1\nREGION {winner} 1\nEND\n"
+  })
+}
+
+test "whatever fails, an edition appears whole or not at all, and can be sent again" {
+  with_server(() => {
+    sign_in("publisher")
+    expect send("publisher", reroute(1, 10, ["r1"], ["v1"])) == "OK\n"
+    request = reroute(2, 20, ["r2"], ["v2"])
+    reply = simulate(() => send("publisher", request))
+
+    whole = "OK 2\nREGION ridge 2\nREGION valley 2\nEND\n"
+    listing = send("hiker", "LIST\n")
+    was_dropped = listing == "OK 1\nREGION ridge 1\nREGION valley 1\nEND\n"
+    expect listing == whole or (was_dropped and reply != "OK\n")
+
+    sign_in("again")
+    expect send("again", request) == "OK\n"
+    expect send("hiker", "LIST\n") == whole
   })
 }
 
@@ -73,6 +148,8 @@ test "a malformed request closes the connection, and the lines after it aren't r
       "PUT 65537 {sum}",
       "PUT 1 abcd",
       "PUT 1 {sum}\nab",
+      "PUBLISH 1\nEND",
+      "PUBLISH 0\nREGION ridge\nEND",
       "x".repeat(600),
     ] {
       expect is_closed_after("AUTH {token}\n{request}\nAUTH {token}\n", "OK\nERR bad\n")

@@ -1,7 +1,14 @@
 // Writes the lines that the server sends. README.md lists them.
 import codec
+import ./atlas { Atlas }
 import ./maps { Crossing }
 import ./refusal { Refusal }
+
+pub fn listing(atlas: Atlas) -> Text {
+  var reply = "OK {atlas.edition}\n"
+  for row in atlas.newest_editions.all() { reply.add("REGION {row.key()} {row.value()}\n") }
+  reply + "END\n"
+}
 
 pub fn refusal(reason: Refusal) -> Text {
   why = match reason {

@@ -1,22 +1,82 @@
 // Parses the lines that a client sends. README.md lists them.
 import codec
+import ./atlas { max_regions }
+import ./maps { Crossing, Edition, Latitude, Longitude, Name, Region }
 import ./pieces { Checksum, PieceSize }
 import ./refusal { Refusal }
+import ./state { Draft }
 
-pub type Command = auth(token: Text) | put(size: PieceSize, checksum: Checksum)
+// Of one revision.
+const max_crossings = 1_000
+const max_pieces = 65_536
+
+// The first line of a request.
+pub type Command =
+  | auth(token: Text)
+  | put(size: PieceSize, checksum: Checksum)
+  | publish(Edition)
+  | list
 
 pub fn parse_command(line: [u8]) -> Command {
   match words_of(line)[..] {
     ["AUTH", token] => :auth(token)
     ["PUT", size, checksum] =>
       :put(PieceSize.of(parse_number(size)) else fail Refusal.bad, parse_checksum(checksum))
+    ["PUBLISH", edition] => :publish(parse_edition(edition))
+    ["LIST"] => :list
     else => fail Refusal.bad
   }
 }
 
+// Whether this line ends a request that has several.
+pub fn is_end(line: [u8]) -> Bool { line.trim() == "END" }
+
+// ## The lines of a PUBLISH
+
+// Adds a line to the drafts. A REGION line begins a draft, and the others add to the latest one.
+pub fn add_draft_line(edit drafts: Map<Region, Draft>, line: [u8]) {
+  words = words_of(line)
+  if words[..] is ["REGION", name] {
+    region = parse_name(name)
+    if drafts.has(region) or drafts.size == max_regions { fail Refusal.bad }
+    drafts[region] = Draft {}
+    return
+  }
+
+  if drafts.is_empty() { fail Refusal.bad }
+  region = copy drafts.key_at(drafts.size - 1)
+  edit draft = drafts[region]
+  match words[..] {
+    ["CROSS", neighbor, trail, latitude, longitude] if neighbor != region => {
+      crossing = parse_crossing(trail, latitude, longitude)
+      draft.borders.get_or_insert(parse_name(neighbor), Set()).add(crossing)
+      if crossing_count(draft) > max_crossings { fail Refusal.bad }
+    }
+    ["PIECE", checksum] if draft.pieces.size < max_pieces =>
+      draft.pieces.push(parse_checksum(checksum))
+    else => fail Refusal.bad
+  }
+}
+
+fn crossing_count(draft: Draft) -> Int { draft.borders.map((_, crossings) => crossings.size).sum() }
+
+// ## Words
+
 fn words_of(line: [u8]) -> List<Str> { (line.utf8() else fail Refusal.bad).words().list() }
 
 fn parse_number(word: Str) -> Int { word.parse_digits(10) else fail Refusal.bad }
+
+fn parse_edition(word: Str) -> Edition { Edition.of(parse_number(word)) else fail Refusal.bad }
+
+fn parse_name(word: Str) -> Name { Name.of(word) else fail Refusal.bad }
+
+fn parse_crossing(trail: Str, latitude: Str, longitude: Str) -> Crossing {
+  Crossing {
+    trail: parse_name(trail),
+    latitude: Latitude.of(latitude.to_int() else fail Refusal.bad) else fail Refusal.bad,
+    longitude: Longitude.of(longitude.to_int() else fail Refusal.bad) else fail Refusal.bad,
+  }
+}
 
 fn parse_checksum(word: Str) -> Checksum {
   bytes = codec.from_hex(word) else fail Refusal.bad

@@ -6,13 +6,15 @@ import server/auth_throttle
 import server/config
 import server/listener { Connection }
 import server/rules
+import ./maps { Edition, Region }
 import ./pieces { Checksum, Piece, PieceSize }
 import ./refusal { Refusal }
 import ./replies
 import ./requests
-import ./state { database }
+import ./state { database, Draft }
 
 const max_line_size = 512
+const max_request_lines = 250_000
 
 pub const options: listener.Options = listener.Options {
   request_read_timeout: 2m,
@@ -64,8 +66,23 @@ fn answer_request(
       connection.send("OK\n")
     }
     :put(size, checksum) => put(edit connection, publisher else fail Refusal.denied, size, checksum)
+    :publish(edition) => publish(edit connection, publisher else fail Refusal.denied, edition)
+    :list => connection.send(replies.listing(database.state().atlas))
   }
 }
+
+// Passes the rest of a request's lines to `add_line`, up to its END.
+fn read_lines(edit connection: Connection, add_line: fn([u8]) fails Refusal) {
+  for _ in 0..=max_request_lines {
+    line = connection.read_line(max_line_size)
+    if requests.is_end(line) { return }
+    add_line(line)
+  }
+
+  fail Refusal.bad
+}
+
+// ## Publishers
 
 fn sign_in(socket: net.Conn, token: Str, publishers: config.Tokens) -> Publisher {
   match auth_throttle.verify_token_text(socket, token, publishers) {
@@ -79,5 +96,15 @@ fn put(edit connection: Connection, _by: Publisher, size: PieceSize, checksum: C
   if not connection.read_line(max_line_size).is_empty() { fail Refusal.bad }
   piece = Piece.checked(checksum, bytes) else fail Refusal.checksum
   database.change(rules.no_caller(), (state, _) => state.add_piece(piece))
+  connection.send("OK\n")
+}
+
+fn publish(edit connection: Connection, by: Publisher, edition: Edition) {
+  var drafts = Map<Region, Draft>()
+  read_lines(edit connection, line => requests.add_draft_line(edit drafts, line))
+  if drafts.is_empty() { fail Refusal.bad }
+
+  database.change(rules.no_caller(), (state, _) => state.publish(edition, drafts))
+  Log.line("{by.name} published edition {edition}")
   connection.send("OK\n")
 }
