@@ -21,6 +21,14 @@ pub fn Atlas.revision(self, region: Region, edition: Edition) -> Revision? {
   Revision { edition, borders: try @borders.get((region, edition)) }
 }
 
+// Oldest first.
+pub fn Atlas.revisions_after(self, region: Region, edition: Edition) -> List<Revision> {
+  @borders.all()
+    .under(region)
+    .after((region, edition))
+    .map(row => { Revision { edition: row.key().1, borders: row.value() } })
+}
+
 // Adds the next edition, which revises these regions and leaves the others as they are.
 pub fn Atlas.publish(edit self, edition: Edition, revised: Map<Region, Frozen<Borders>>) {
   if edition != @edition + 1 { fail Refusal.edition(@edition + 1) }

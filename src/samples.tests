@@ -1,6 +1,6 @@
 // Short ways to write maps in tests.
 import ./atlas { Atlas }
-import ./maps { Borders, Crossing, Edition, Latitude, Region, Revision }
+import ./maps { Borders, Crossing, Edition, Latitude, Region, Revision, TrailMap }
 
 // Tests mostly use one trail, and tell its crossings apart by their latitudes.
 pub fn crossing_at(latitude: Latitude) -> Crossing {
@@ -27,4 +27,17 @@ pub fn publish(edit atlas: Atlas, revised: [(Region, List<(Region, Latitude)>)])
     atlas.edition + 1,
     Map.of(revised, ((region, crossings)) => (region, Frozen.of(borders_of(crossings)))),
   )
+}
+
+// Edition 1 has the regions a, b and c in a row, and each border has a crossing at latitude 1.
+pub fn row_of_three() -> Atlas {
+  var atlas = Atlas()
+  publish(edit atlas, [("a", [("b", 1)]), ("b", [("a", 1), ("c", 1)]), ("c", [("b", 1)])])
+  atlas
+}
+
+pub fn map_of(atlas: Atlas, editions: [(Region, Edition)]) -> TrailMap {
+  Map.of(editions, ((region, edition)) => {
+    (region, atlas.revision(region, edition) else panic("the test published it"))
+  })
 }
