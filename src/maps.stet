@@ -76,6 +76,14 @@ spec fn is_within(crossings: Set<Crossing>, others: Set<Crossing>) -> Bool {
   every crossing in crossings { others.has(crossing) }
 }
 
+// Returns a crossing that only one side of a border has, from `near` if there is one there.
+pub fn find_mismatch(near: Set<Crossing>, far: Set<Crossing>) -> Crossing? {
+  claim (result is none) == (near == far)
+  claim if result is some(crossing) { near.has(crossing) != far.has(crossing) }
+
+  find_missing(near, far) else find_missing(far, near)
+}
+
 // Returns one of `crossings` that `others` lacks.
 fn find_missing(crossings: Set<Crossing>, others: Set<Crossing>) -> Crossing? {
   claim if result is some(crossing) { crossings.has(crossing) and not others.has(crossing) }

@@ -18,6 +18,8 @@ pub fn refusal(reason: Refusal) -> Text {
     :busy => "busy"
     :edition(next) => "edition {next}"
     :missing(checksum) => "missing {codec.hex(checksum)}"
+    :unknown(region, none) => "unknown {region}"
+    :unknown(region, some(edition)) => "unknown {region} {edition}"
     :full => "full"
     :torn(tear) => "torn {tear.region} {tear.neighbor} {crossing_words(tear.crossing)}"
   }

@@ -1,0 +1,72 @@
+import ./samples { publish, row_of_three }
+
+// Plans for the newest editions of `wishes`, and returns a line for each group.
+fn planned(atlas: Atlas, holdings: [(Region, Edition)], wishes: [Region]) -> List<Text> {
+  request = Request {
+    holdings: Map.of(holdings, holding => holding),
+    wishes: Map.of(wishes, region => (region, Wish.newest)),
+  }
+
+  plan(atlas, request).map(describe)
+}
+
+fn describe(group: Group) -> Text {
+  moves = group.map((region, move) => match move.reason {
+    :wished => "{region}{move.to.edition}"
+    :forced(by, crossing) => "{region}{move.to.edition} by {by} at {crossing.latitude}"
+  })
+
+  moves.join(", ")
+}
+
+// Edition 2 reroutes both of b's borders.
+fn rerouted() -> Atlas {
+  var atlas = row_of_three()
+  publish(edit atlas, [("a", [("b", 2)]), ("b", [("a", 2), ("c", 3)]), ("c", [("b", 3)])])
+  atlas
+}
+
+const first_editions: List<(Region, Edition)> = [("a", 1), ("b", 1), ("c", 1)]
+
+test "each extra region comes with the crossing that forced it" {
+  expect planned(rerouted(), first_editions, ["a"]) == ["a2, b2 by a at 2, c2 by b at 3"]
+}
+
+test "a crossing that was removed is a reason too" {
+  var atlas = row_of_three()
+  publish(edit atlas, [("a", []), ("b", [("c", 1)])])
+  expect planned(atlas, first_editions, ["a"]) == ["a2, b2 by a at 1"]
+}
+
+test "neighbors whose border is unchanged are in separate groups" {
+  var atlas = row_of_three()
+  publish(edit atlas, [("a", [("b", 1)]), ("b", [("a", 1), ("c", 2)]), ("c", [("b", 2)])])
+  expect planned(atlas, first_editions, ["a", "b"]) == ["a2", "b2, c2 by b at 2"]
+}
+
+test "new regions share a group if they force the same neighbor, and not otherwise" {
+  expect planned(rerouted(), [("b", 1)], ["a", "c"]) == ["a2, b2 by a at 2, c2"]
+  expect planned(rerouted(), [], ["a", "b", "c"]) == ["a2", "b2", "c2"]
+}
+
+test "a wish that's already met moves nothing, even if it names an older edition" {
+  expect planned(rerouted(), [("a", 2), ("b", 2)], ["a"]) == []
+
+  var request = Request {}
+  request.holdings["a"] = 2
+  request.wishes["a"] = :at_least(1)
+  expect plan(rerouted(), request).is_empty()
+}
+
+test "a wish for an old edition gets a later one if a held neighbor needs that" {
+  var request = Request {}
+  request.holdings["b"] = 2
+  request.wishes["a"] = :at_least(1)
+  expect plan(rerouted(), request).map(describe) == ["a2"]
+}
+
+test "an unknown region or edition is refused, and so is a torn map" {
+  expect planned(rerouted(), [], ["z"]) fails :unknown("z", none)
+  expect planned(rerouted(), [("a", 3)], ["a"]) fails :unknown("a", some(3))
+  expect planned(rerouted(), [("a", 2), ("b", 1)], ["b"]) fails :torn(_)
+}
