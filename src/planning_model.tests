@@ -1,0 +1,200 @@
+// Tries plans on random histories, against a model that searches every choice of editions. The
+// model numbers its regions, and calls none of the planner's code.
+import random
+import ./atlas { Atlas }
+import ./groups { Group }
+import ./maps { Latitude, Region }
+import ./planning { Request }
+import ./samples { crossing_at, publish }
+
+const names: List<Region> = ["a", "b", "c", "d"]
+
+// One edition of the whole atlas. `crossings[a][b]` has the latitudes on that border, in order.
+data Survey { is_revised: List<Bool>, crossings: List<List<List<Latitude>>> }
+
+// The edition of each region, or 0 for one that isn't held.
+type Device = List<Int>
+
+// `surveys[0]` is the empty world before the first edition.
+data History { surveys: List<Survey> }
+
+// With `has_undoing`, a border may go back to crossings that it had before.
+fn random_history(edit rng: random.Rng, has_undoing: Bool) -> History {
+  var crossings = List.filled(4, List.filled(4, List<Latitude>()))
+  var surveys: List<Survey> = [Survey { is_revised: List.filled(4, false), crossings }]
+  for edition in 1..=6 {
+    var is_revised = List.filled_by(4, _ => edition == 1 or rng.below(8) == 0)
+    for _ in 0..1 + rng.below(2) {
+      a = rng.below(4)
+      b = (a + 1 + rng.below(3)) % 4
+      choices: List<List<Latitude>> = if has_undoing {
+        [[], [1], [2], [1, 2]]
+      } else {
+        [[edition], [0, edition]]
+      }
+
+      crossings[a][b] = choices[rng.below(choices.size)]
+      crossings[b][a] = crossings[a][b]
+      is_revised[a] = true
+      is_revised[b] = true
+    }
+
+    surveys.push(Survey { is_revised, crossings })
+  }
+
+  History { surveys }
+}
+
+fn History.published(self) -> Atlas {
+  var atlas = Atlas()
+  for survey in @surveys[1..] {
+    var revised = List<(Region, List<(Region, Latitude)>)>()
+    for a, name in names {
+      if not survey.is_revised[a] { continue }
+      var crossings = List<(Region, Latitude)>()
+      for b, neighbor in names {
+        for latitude in survey.crossings[a][b] { crossings.push((neighbor, latitude)) }
+      }
+
+      revised.push((name, crossings))
+    }
+
+    publish(edit atlas, revised)
+  }
+
+  atlas
+}
+
+fn History.editions_of(self, region: Int) -> List<Int> {
+  List
+    .filled_by(@surveys.size, edition => Int(edition))
+    .filter(edition => @surveys[edition].is_revised[region])
+}
+
+fn History.border(self, device: Device, a: Int, b: Int) -> List<Latitude> {
+  @surveys[device[a]].crossings[a][b]
+}
+
+fn History.is_joined(self, device: Device) -> Bool {
+  for a in 0..4 {
+    for b in 0..a {
+      if device[a] > 0 and device[b] > 0 and @border(device, a, b) != @border(device, b, a) {
+        return false
+      }
+    }
+  }
+
+  true
+}
+
+// Every joined device that has the same regions as `least`, at those editions or later.
+fn History.joined_from(self, least: Device) -> List<Device> {
+  var devices: List<Device> = [[]]
+  for region, lowest in least {
+    editions: List<Int> = if lowest == 0 {
+      [0]
+    } else {
+      @editions_of(region).filter(edition => edition >= lowest)
+    }
+
+    devices = devices.flat_map(device => editions.map(edition => device + [edition]))
+  }
+
+  devices.filter(device => @is_joined(device))
+}
+
+fn number_of(region: Region) -> Int { names.find(region) else panic("no such region") }
+
+// `chosen` has a bit for each group that's switched on.
+fn switched_on(held: Device, groups: [Group], chosen: Int) -> Device {
+  var device = copy held
+  for at, group in groups {
+    if (chosen >> at) % 2 == 0 { continue }
+    for region, move in group { device[number_of(region)] = move.to.edition }
+  }
+
+  device
+}
+
+// `least` has the lowest edition of each region that would satisfy the hiker.
+fn check_plan(history: History, held: Device, least: Device, groups: [Group]) -> Device {
+  for chosen in 0..1 << groups.size { expect history.is_joined(switched_on(held, groups, chosen)) }
+
+  after = switched_on(held, groups, (1 << groups.size) - 1)
+  expect history.joined_from(least).has(after)
+
+  for region, name in names {
+    expect groups.count(group => group.has(name))
+      == if after[region] > held[region] { 1 } else { 0 }
+  }
+
+  for group in groups {
+    check_reasons(history, held, least, group)
+
+    // No part of a group could have been a group by itself.
+    singles = group.map((region, move) => Map.of_pairs([(region, move)]))
+    everything = (1 << singles.size) - 1
+    for part in 1..everything {
+      expect not (history.is_joined(switched_on(held, singles, part))
+        and history.is_joined(switched_on(held, singles, everything - part)))
+    }
+  }
+
+  after
+}
+
+fn check_reasons(history: History, held: Device, least: Device, group: Group) {
+  after = switched_on(held, [group], 1)
+  var earlier = Set<Region>()
+  for name, move in group {
+    region = number_of(name)
+    expect (move.reason is :wished) == (least[region] > held[region])
+    if move.reason is :forced(by, crossing) {
+      expect earlier.has(by) and crossing == crossing_at(crossing.latitude)
+      expect history.border(after, number_of(by), region).has(crossing.latitude)
+        != history.border(held, region, number_of(by)).has(crossing.latitude)
+    }
+
+    earlier.add(name)
+  }
+}
+
+test "plans obey the rules, and are the smallest if no border was ever changed back" (
+  seed: u64,
+  has_undoing: Bool,
+) {
+  var rng = random.new(seed)
+  history = random_history(edit rng, has_undoing)
+  atlas = history.published()
+  for _ in 0..10 {
+    var request = Request {}, held: Device = [0, 0, 0, 0], least: Device = [0, 0, 0, 0]
+    for region, name in names {
+      editions = history.editions_of(region)
+      if rng.below(5) > 0 {
+        // Early editions leave the most to do, and join more often.
+        held[region] = editions[min(rng.below(editions.size), rng.below(editions.size))]
+        request.holdings[name] = held[region]
+      }
+
+      least[region] = held[region]
+      if rng.below(3) == 0 {
+        is_newest = rng.below(2) == 0
+        edition = editions[if is_newest { editions.size - 1 } else { rng.below(editions.size) }]
+        request.wishes[name] = if is_newest { :newest } else { :at_least(edition) }
+        least[region] = max(held[region], edition)
+      }
+    }
+
+    if not history.is_joined(held) {
+      expect planning.plan(atlas, request) fails :torn(_)
+      continue
+    }
+
+    after = check_plan(history, held, least, planning.plan(atlas, request))
+    if not has_undoing {
+      for other in history.joined_from(least) {
+        for region in 0..4 { expect after[region] <= other[region] }
+      }
+    }
+  }
+}
