@@ -136,6 +136,70 @@ test "whatever fails, an edition appears whole or not at all, and can be sent ag
   })
 }
 
+// ## Plans
+
+// Edition 2 reroutes the trail between ridge and valley. Coast is apart, and edition 3 revises it.
+fn with_atlas(scenario: fn()) {
+  with_server(() => {
+    sign_in("publisher")
+    for request in [
+      reroute(1, 10, ["r1"], ["v1"]),
+      reroute(2, 20, ["r2", "hut"], ["v2", "lake", "mill"]),
+      "PUBLISH 3\nREGION coast\n{put_pieces(["c3"])}END\n",
+    ] {
+      expect send("publisher", request) == "OK\n"
+    }
+
+    scenario()
+  })
+}
+
+// What a MOVE says of a revision with these pieces.
+fn contents(pieces: [Str]) -> Text {
+  checksums = pieces.flat_map(piece => copy sha256.sha256(piece)[..])
+  "{pieces.sum(piece => piece.size)} {pieces.size} {checksum_of(checksums)}"
+}
+
+const first_request = "HAVE ridge 1\nHAVE valley 1\nWANT coast\nWANT ridge\nEND\n"
+
+fn first_plan() -> Text {
+  "OK 2\n"
+    + "GROUP 1\n"
+    + "MOVE coast - 3 {contents(["c3"])} wished\n"
+    + "GROUP 2\n"
+    + "MOVE ridge 1 2 {contents(["r2", "hut"])} wished\n"
+    + "MOVE valley 1 2 {contents(["v2", "lake", "mill"])} forced ridge high-route 20 70\n"
+}
+
+test "a plan lists its groups, their sizes and the reason for each region" {
+  with_atlas(() => {
+    expect send("hiker", "PLAN\n{first_request}") == first_plan() + "END\n"
+    expect send("hiker", "PLAN\r\nHAVE coast 3\r\nWANT coast\r\nEND\r\n") == "OK 0\nEND\n"
+  })
+}
+
+test "a plan that can't be made says why, and the connection carries on" {
+  with_atlas(() => {
+    expect send("hiker", "PLAN\nWANT moor\nEND\n") == "ERR unknown moor\n"
+    expect send("hiker", "PLAN\nHAVE ridge 4\nWANT ridge\nEND\n") == "ERR unknown ridge 4\n"
+    expect send("hiker", "PLAN\nHAVE ridge 1\nHAVE valley 2\nEND\n")
+      == "ERR torn ridge valley high-route 10 70\n"
+  })
+}
+
+test "a plan that's made during a publication has all of that edition or none of it" {
+  with_atlas(() => {
+    edition = reroute(4, 30, ["r4"], ["v4"])
+    (reply, _) = simulate(only: [], () => {
+      tasks.all(() => send("hiker", "PLAN\n{first_request}"), () => send("publisher", edition))
+    })
+
+    later = send("hiker", "PLAN\n{first_request}")
+    expect later.contains("ridge 1 4") and later.contains("valley 1 4")
+    expect reply == later or reply == first_plan() + "END\n"
+  })
+}
+
 // ## Connections
 
 test "a malformed request closes the connection, and the lines after it aren't run" {

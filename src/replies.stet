@@ -1,13 +1,40 @@
 // Writes the lines that the server sends. README.md lists them.
 import codec
 import ./atlas { Atlas }
-import ./maps { Crossing }
+import ./groups { Group, Move }
+import ./maps { Crossing, Edition, Region }
 import ./refusal { Refusal }
+import ./state { Contents, State }
 
 pub fn listing(atlas: Atlas) -> Text {
   var reply = "OK {atlas.edition}\n"
   for row in atlas.newest_editions.all() { reply.add("REGION {row.key()} {row.value()}\n") }
   reply + "END\n"
+}
+
+// The lines that describe a plan, without an END.
+pub fn plan(state: State, holdings: Map<Region, Edition>, groups: [Group]) -> Text {
+  var reply = "OK {groups.size}\n"
+  for at, group in groups {
+    reply.add("GROUP {at + 1}\n")
+    for region, move in group {
+      contents = state.contents_of(region, move.to.edition)
+      reply.add(move_line(region, holdings.get(region), move, contents))
+    }
+  }
+
+  reply
+}
+
+fn move_line(region: Region, held: Edition?, move: Move, contents: Contents) -> Text {
+  from = if held is some(edition) { "{edition}" } else { "-" }
+  data = "{contents.size} {contents.piece_count} {codec.hex(contents.checksum)}"
+  why = match move.reason {
+    :wished => "wished"
+    :forced(by, crossing) => "forced {by} {crossing_words(crossing)}"
+  }
+
+  "MOVE {region} {from} {move.to.edition} {data} {why}\n"
 }
 
 pub fn refusal(reason: Refusal) -> Text {

@@ -3,6 +3,7 @@ import codec
 import ./atlas { max_regions }
 import ./maps { Crossing, Edition, Latitude, Longitude, Name, Region }
 import ./pieces { Checksum, PieceSize }
+import ./planning { Request, Wish }
 import ./refusal { Refusal }
 import ./state { Draft }
 
@@ -16,6 +17,7 @@ pub type Command =
   | put(size: PieceSize, checksum: Checksum)
   | publish(Edition)
   | list
+  | plan
 
 pub fn parse_command(line: [u8]) -> Command {
   match words_of(line)[..] {
@@ -24,6 +26,7 @@ pub fn parse_command(line: [u8]) -> Command {
       :put(PieceSize.of(parse_number(size)) else fail Refusal.bad, parse_checksum(checksum))
     ["PUBLISH", edition] => :publish(parse_edition(edition))
     ["LIST"] => :list
+    ["PLAN"] => :plan
     else => fail Refusal.bad
   }
 }
@@ -36,12 +39,7 @@ pub fn is_end(line: [u8]) -> Bool { line.trim() == "END" }
 // Adds a line to the drafts. A REGION line begins a draft, and the others add to the latest one.
 pub fn add_draft_line(edit drafts: Map<Region, Draft>, line: [u8]) {
   words = words_of(line)
-  if words[..] is ["REGION", name] {
-    region = parse_name(name)
-    if drafts.has(region) or drafts.size == max_regions { fail Refusal.bad }
-    drafts[region] = Draft {}
-    return
-  }
+  if words[..] is ["REGION", name] { return add_once(edit drafts, name, Draft {}) }
 
   if drafts.is_empty() { fail Refusal.bad }
   region = copy drafts.key_at(drafts.size - 1)
@@ -59,6 +57,25 @@ pub fn add_draft_line(edit drafts: Map<Region, Draft>, line: [u8]) {
 }
 
 fn crossing_count(draft: Draft) -> Int { draft.borders.map((_, crossings) => crossings.size).sum() }
+
+// ## The lines of a PLAN
+
+pub fn add_device_line(edit request: Request, line: [u8]) {
+  match words_of(line)[..] {
+    ["HAVE", region, edition] => add_once(edit request.holdings, region, parse_edition(edition))
+    ["WANT", region] => add_once(edit request.wishes, region, Wish.newest)
+    ["WANT", region, edition] =>
+      add_once(edit request.wishes, region, Wish.at_least(parse_edition(edition)))
+    else => fail Refusal.bad
+  }
+}
+
+// A request may name a region only once in each kind of line.
+fn add_once<T: Owned>(edit by_region: Map<Region, T>, name: Str, take value: T) {
+  region = parse_name(name)
+  if by_region.has(region) or by_region.size == max_regions { fail Refusal.bad }
+  by_region[region] = value
+}
 
 // ## Words
 

@@ -45,3 +45,19 @@ test "a draft may reach each limit, but not pass it" {
   for line in lines[..count] { add_draft_line(edit drafts, line) }
   expect add_draft_line(edit drafts, lines[count]) fails :bad
 }
+
+fn request_from(lines: [Text]) -> Request {
+  var request = Request {}
+  for line in lines { add_device_line(edit request, line) }
+  request
+}
+
+test "a device may hold a region and wish for it, but not name it twice in either way" {
+  request = request_from(["HAVE west 1", "WANT west", "WANT east 4"])
+  expect request.holdings["west"] == 1
+  expect request.wishes["west"] == :newest and request.wishes["east"] == :at_least(4)
+
+  line =
+    each("HAVE west 2", "WANT west 2", "HAVE east", "HAVE east 0", "WANT east 99999999999999999999")
+  expect request_from(["HAVE west 1", "WANT west", line]) fails :bad
+}

@@ -57,9 +57,13 @@ pub fn State.publish(edit self, edition: Edition, drafts: Map<Region, Draft>) {
   @atlas.publish(edition, revised)
 
   for region, draft in drafts {
-    @contents.insert((region, edition), @contents_of(draft.pieces))
+    @contents.insert((region, edition), @add_up(draft.pieces))
     @piece_lists.insert((region, edition), draft.pieces)
   }
+}
+
+pub fn State.contents_of(self, region: Region, edition: Edition) -> Contents {
+  @contents.get((region, edition)) else panic("every revision in the atlas has its contents")
 }
 
 fn State.has_published(self, region: Region, edition: Edition, draft: Draft) -> Bool {
@@ -68,7 +72,7 @@ fn State.has_published(self, region: Region, edition: Edition, draft: Draft) -> 
     and @piece_lists.get((region, edition)) == some(draft.pieces)
 }
 
-fn State.contents_of(self, checksums: [Checksum]) -> Contents {
+fn State.add_up(self, checksums: [Checksum]) -> Contents {
   var size: Size = 0, hash = sha256.Sha256()
   for checksum in checksums {
     size += @piece_sizes.get(checksum) else fail Refusal.missing(checksum)

@@ -6,8 +6,12 @@ import server/auth_throttle
 import server/config
 import server/listener { Connection }
 import server/rules
+import server/slots
+import server/store
+import ./groups { Group }
 import ./maps { Edition, Region }
 import ./pieces { Checksum, Piece, PieceSize }
+import ./planning { Request }
 import ./refusal { Refusal }
 import ./replies
 import ./requests
@@ -15,6 +19,7 @@ import ./state { database, Draft }
 
 const max_line_size = 512
 const max_request_lines = 250_000
+const max_plans_at_once = 4
 
 pub const options: listener.Options = listener.Options {
   request_read_timeout: 2m,
@@ -68,6 +73,11 @@ fn answer_request(
     :put(size, checksum) => put(edit connection, publisher else fail Refusal.denied, size, checksum)
     :publish(edition) => publish(edit connection, publisher else fail Refusal.denied, edition)
     :list => connection.send(replies.listing(database.state().atlas))
+    :plan => {
+      request = read_request(edit connection)
+      send_plan(edit connection, request, make_plan(request))
+      connection.send("END\n")
+    }
   }
 }
 
@@ -80,6 +90,27 @@ fn read_lines(edit connection: Connection, add_line: fn([u8]) fails Refusal) {
   }
 
   fail Refusal.bad
+}
+
+// ## Hikers
+
+fn read_request(edit connection: Connection) -> Request {
+  var request = Request {}
+  read_lines(edit connection, line => requests.add_device_line(edit request, line))
+  request
+}
+
+// A plan is made from one snapshot of the atlas, while other clients are served.
+fn make_plan(request: Request) -> List<Group> {
+  groups = slots.run_when_free("plans", () => max_plans_at_once, 30s, () => {
+    store.read_state(database.state(), state => planning.plan(state.atlas, request))
+  })
+
+  groups else fail Refusal.busy
+}
+
+fn send_plan(edit connection: Connection, request: Request, groups: [Group]) {
+  connection.send(replies.plan(database.state(), request.holdings, groups))
 }
 
 // ## Publishers
