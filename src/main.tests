@@ -132,6 +132,8 @@ test "whatever fails, an edition appears whole or not at all, and can be sent ag
 
     sign_in("again")
     expect send("again", request) == "OK\n"
+    expect send("hiker", "UPDATE\nWANT ridge\nEND\n")
+      .ends_with("{sent("ridge", ["r2"])}READY 1\nEND\n")
     expect send("hiker", "LIST\n") == whole
   })
 }
@@ -197,6 +199,62 @@ test "a plan that's made during a publication has all of that edition or none of
     later = send("hiker", "PLAN\n{first_request}")
     expect later.contains("ridge 1 4") and later.contains("valley 1 4")
     expect reply == later or reply == first_plan() + "END\n"
+  })
+}
+
+// ## Updates
+
+// What an update sends of a revision with these pieces.
+fn sent(region: Str, pieces: [Str]) -> Text {
+  var text = ""
+  for index, piece in pieces {
+    text.add("PIECE {region} {index} {piece.size} {checksum_of(piece)}\n{piece}\n")
+  }
+
+  text
+}
+
+fn first_update() -> Text {
+  first_plan()
+    + "{sent("coast", ["c3"])}READY 1\n"
+    + "{sent("ridge", ["r2", "hut"])}{sent("valley", ["v2", "lake", "mill"])}READY 2\n"
+    + "END\n"
+}
+
+test "an update sends its plan, and then each group's pieces before it calls that group ready" {
+  with_atlas(() => {
+    scenarios.power_loss()
+    scenarios.start([])
+    expect send("hiker", "UPDATE\n{first_request}") == first_update()
+  })
+}
+
+test "hikers who update at once each get all of their update" {
+  with_atlas(() => {
+    replies = simulate(
+      only: [],
+      () => tasks.map_index(6, i => send("hiker-{i}", "UPDATE\n{first_request}")),
+    )
+    expect replies == List.filled(6, first_update())
+  })
+}
+
+test "a hiker who stalls holds nobody up, and isn't disturbed by a new edition" {
+  with_atlas(() => {
+    large = ["a", "b", "c"].map(letter => letter.repeat(65_536))
+    pieces = large.map(piece => piece[..])
+    expect send("publisher", reroute(4, 30, pieces, ["v4"])) == "OK\n"
+
+    request = "UPDATE\nHAVE ridge 2\nHAVE valley 2\nWANT ridge\nEND\n"
+    start = scenarios.write_bytes_until("slow", request, 0s, _ => true).bytes().utf8_lossy()
+    scenarios.wait(1s)
+    expect send("publisher", reroute(5, 40, ["r5"], ["v5"])) == "OK\n"
+    expect send("quick", request).ends_with("{sent("valley", ["v5"])}READY 1\nEND\n")
+
+    expect not start.contains("READY")
+    expect (start + send("slow", "")).ends_with(
+      "{sent("ridge", pieces)}{sent("valley", ["v4"])}READY 1\nEND\n"
+    )
   })
 }
 

@@ -3,6 +3,7 @@ import codec
 import ./atlas { Atlas }
 import ./groups { Group, Move }
 import ./maps { Crossing, Edition, Region }
+import ./pieces { Piece }
 import ./refusal { Refusal }
 import ./state { Contents, State }
 
@@ -35,6 +36,11 @@ fn move_line(region: Region, held: Edition?, move: Move, contents: Contents) -> 
   }
 
   "MOVE {region} {from} {move.to.edition} {data} {why}\n"
+}
+
+pub fn piece(region: Region, index: Size, piece: Piece) -> List<u8> {
+  heading = "PIECE {region} {index} {piece.bytes.size} {codec.hex(piece.checksum)}\n"
+  concat([heading, piece.bytes, "\n"])
 }
 
 pub fn refusal(reason: Refusal) -> Text {

@@ -18,6 +18,7 @@ pub type Command =
   | publish(Edition)
   | list
   | plan
+  | update
 
 pub fn parse_command(line: [u8]) -> Command {
   match words_of(line)[..] {
@@ -27,6 +28,7 @@ pub fn parse_command(line: [u8]) -> Command {
     ["PUBLISH", edition] => :publish(parse_edition(edition))
     ["LIST"] => :list
     ["PLAN"] => :plan
+    ["UPDATE"] => :update
     else => fail Refusal.bad
   }
 }
@@ -58,7 +60,7 @@ pub fn add_draft_line(edit drafts: Map<Region, Draft>, line: [u8]) {
 
 fn crossing_count(draft: Draft) -> Int { draft.borders.map((_, crossings) => crossings.size).sum() }
 
-// ## The lines of a PLAN
+// ## The lines of a PLAN or an UPDATE
 
 pub fn add_device_line(edit request: Request, line: [u8]) {
   match words_of(line)[..] {

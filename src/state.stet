@@ -1,4 +1,5 @@
 // The stored data, and the rules that every change to it has to follow.
+import error
 import sha256
 import server/saved_state
 import server/store
@@ -64,6 +65,17 @@ pub fn State.publish(edit self, edition: Edition, drafts: Map<Region, Draft>) {
 
 pub fn State.contents_of(self, region: Region, edition: Edition) -> Contents {
   @contents.get((region, edition)) else panic("every revision in the atlas has its contents")
+}
+
+pub fn State.pieces_of(self, region: Region, edition: Edition) -> List<Checksum> {
+  @piece_lists.get((region, edition)) else panic("every revision in the atlas has its pieces")
+}
+
+// The checksum is of a published revision's piece.
+pub fn State.piece(self, checksum: Checksum) -> Piece {
+  bytes = @pieces.get(checksum) else panic("a revision's pieces were stored before it")
+  Piece.checked(checksum, bytes)
+    else fail error.new(500, "a stored piece doesn't match its checksum")
 }
 
 fn State.has_published(self, region: Region, edition: Edition, draft: Draft) -> Bool {

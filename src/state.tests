@@ -32,6 +32,15 @@ test "an edition can be sent again, but not with other borders or pieces" {
   expect state.publish(1, ridge(changed)) fails :edition(2)
 }
 
+test "a stored piece that no longer matches its checksum isn't given out" {
+  var state = published()
+  checksum = piece_of("summit").checksum
+  expect state.piece(checksum).bytes == "summit"
+
+  state.pieces.put(checksum, copy "submit".bytes)
+  expect state.piece(checksum) fails error.Error { status: 500, .. }
+}
+
 // Returns whether `State.rules` allows this edit.
 fn is_allowed(make_edit: fn(edit State)) -> Bool {
   before = published()

@@ -78,6 +78,7 @@ fn answer_request(
       send_plan(edit connection, request, make_plan(request))
       connection.send("END\n")
     }
+    :update => update(edit connection, read_request(edit connection))
   }
 }
 
@@ -111,6 +112,26 @@ fn make_plan(request: Request) -> List<Group> {
 
 fn send_plan(edit connection: Connection, request: Request, groups: [Group]) {
   connection.send(replies.plan(database.state(), request.holdings, groups))
+}
+
+// What's published never changes, so editions that appear meanwhile don't disturb a long download.
+fn update(edit connection: Connection, request: Request) {
+  groups = make_plan(request)
+  send_plan(edit connection, request, groups)
+  for at, group in groups {
+    for region, move in group { send_pieces(edit connection, region, move.to.edition) }
+    connection.send("READY {at + 1}\n")
+  }
+
+  connection.send("END\n")
+}
+
+fn send_pieces(edit connection: Connection, region: Region, edition: Edition) {
+  checksums = store.read_state(database.state(), state => state.pieces_of(region, edition))
+  for index, checksum in checksums {
+    piece = store.read_state(database.state(), state => state.piece(checksum))
+    connection.send(replies.piece(region, index, piece))
+  }
 }
 
 // ## Publishers
