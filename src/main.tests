@@ -204,10 +204,11 @@ test "a plan that's made during a publication has all of that edition or none of
 
 // ## Updates
 
-// What an update sends of a revision with these pieces.
-fn sent(region: Str, pieces: [Str]) -> Text {
+// What an update sends of a revision with these pieces, if it begins at `first`.
+fn sent(region: Str, pieces: [Str], first: Size = 0) -> Text {
   var text = ""
-  for index, piece in pieces {
+  for index in first..pieces.size {
+    piece = pieces[index]
     text.add("PIECE {region} {index} {piece.size} {checksum_of(piece)}\n{piece}\n")
   }
 
@@ -255,6 +256,42 @@ test "a hiker who stalls holds nobody up, and isn't disturbed by a new edition" 
     expect (start + send("slow", "")).ends_with(
       "{sent("ridge", pieces)}{sent("valley", ["v4"])}READY 1\nEND\n"
     )
+  })
+}
+
+// ## Resuming
+
+test "an update resumes after any piece, despite a restart and a newer edition" {
+  with_atlas(() => {
+    expect send("publisher", reroute(4, 30, ["r4"], ["v4"])) == "OK\n"
+    scenarios.kill()
+    scenarios.start([])
+
+    // The hiker has switched on the first group of `first_plan`, and asks for the rest of it.
+    for count in 0..=5 {
+      (of_ridge, of_valley) = (min(count, 2), max(count - 2, 0))
+      request = "UPDATE\nHAVE coast 3\nHAVE ridge 1\nHAVE valley 1\nWANT ridge 2\nWANT valley 2\n"
+        + "GOT ridge 2 {of_ridge}\nGOT valley 2 {of_valley}\nEND\n"
+      expect send("hiker", request)
+        == "OK 1\nGROUP 1\n"
+          + "MOVE ridge 1 2 {contents(["r2", "hut"])} wished\n"
+          + "MOVE valley 1 2 {contents(["v2", "lake", "mill"])} wished\n"
+          + sent("ridge", ["r2", "hut"], of_ridge)
+          + sent("valley", ["v2", "lake", "mill"], of_valley)
+          + "READY 1\nEND\n"
+    }
+  })
+}
+
+test "pieces of another edition or an unplanned region aren't counted as received" {
+  with_atlas(() => {
+    expect send("hiker", "UPDATE\nGOT ridge 1 1\nGOT moor 2 9\n{first_request}") == first_update()
+  })
+}
+
+test "a device can't have received more pieces than there are" {
+  with_atlas(() => {
+    expect is_closed_after("UPDATE\nGOT valley 2 4\n{first_request}", "ERR bad\n")
   })
 }
 

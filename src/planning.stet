@@ -8,7 +8,19 @@ import ./refusal { Refusal }
 // A wish is for a region's newest edition, or for the given edition or a later one.
 pub type Wish = newest | at_least(Edition)
 
-pub data Request { holdings: Map<Region, Edition> = Map(), wishes: Map<Region, Wish> = Map() }
+// An interrupted update left the device with the first `piece_count` pieces of a revision.
+pub data Progress { edition: Edition, piece_count: Size }
+
+pub data Request {
+  holdings: Map<Region, Edition> = Map(),
+  wishes: Map<Region, Wish> = Map(),
+  progress: Map<Region, Progress> = Map(),
+}
+
+// Progress with any other edition of the region doesn't count, since its pieces are different ones.
+pub fn Request.pieces_received(self, region: Region, edition: Edition) -> Size {
+  if @progress.get(region) is some(got) and got.edition == edition { got.piece_count } else { 0 }
+}
 
 pub fn plan(atlas: Atlas, request: Request) -> List<Group> {
   var held: TrailMap = Map(), wanted: TrailMap = Map()

@@ -159,6 +159,26 @@ fn check_reasons(history: History, held: Device, least: Device, group: Group) {
   }
 }
 
+// After `done` groups, wishing for the remaining moves' editions gives just the remaining groups.
+fn check_resuming(atlas: Atlas, first: Request, groups: [Group], done: Size) {
+  var request = Request { holdings: first.holdings }
+  for at, group in groups {
+    for region, move in group {
+      if at < done {
+        request.holdings[region] = move.to.edition
+      } else {
+        request.wishes[region] = :at_least(move.to.edition)
+      }
+    }
+  }
+
+  expect planning.plan(atlas, request).map(revisions_in) == groups[done..].map(revisions_in)
+}
+
+fn revisions_in(group: Group) -> List<(Region, Int)> {
+  group.map((region, move) => (region, Int(move.to.edition))).sorted()
+}
+
 test "plans obey the rules, and are the smallest if no border was ever changed back" (
   seed: u64,
   has_undoing: Bool,
@@ -190,7 +210,9 @@ test "plans obey the rules, and are the smallest if no border was ever changed b
       continue
     }
 
-    after = check_plan(history, held, least, planning.plan(atlas, request))
+    groups = planning.plan(atlas, request)
+    after = check_plan(history, held, least, groups)
+    check_resuming(atlas, request, groups, rng.below(groups.size + 1))
     if not has_undoing {
       for other in history.joined_from(least) {
         for region in 0..4 { expect after[region] <= other[region] }

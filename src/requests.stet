@@ -3,7 +3,7 @@ import codec
 import ./atlas { max_regions }
 import ./maps { Crossing, Edition, Latitude, Longitude, Name, Region }
 import ./pieces { Checksum, PieceSize }
-import ./planning { Request, Wish }
+import ./planning { Progress, Request, Wish }
 import ./refusal { Refusal }
 import ./state { Draft }
 
@@ -68,6 +68,13 @@ pub fn add_device_line(edit request: Request, line: [u8]) {
     ["WANT", region] => add_once(edit request.wishes, region, Wish.newest)
     ["WANT", region, edition] =>
       add_once(edit request.wishes, region, Wish.at_least(parse_edition(edition)))
+    ["GOT", region, edition, count] => {
+      piece_count = Size.of(parse_number(count)) else fail Refusal.bad
+      add_once(edit request.progress, region, Progress {
+        edition: parse_edition(edition),
+        piece_count,
+      })
+    }
     else => fail Refusal.bad
   }
 }

@@ -117,19 +117,35 @@ fn send_plan(edit connection: Connection, request: Request, groups: [Group]) {
 // What's published never changes, so editions that appear meanwhile don't disturb a long download.
 fn update(edit connection: Connection, request: Request) {
   groups = make_plan(request)
+  check_progress(request, groups)
   send_plan(edit connection, request, groups)
   for at, group in groups {
-    for region, move in group { send_pieces(edit connection, region, move.to.edition) }
+    for region, move in group {
+      received = request.pieces_received(region, move.to.edition)
+      send_pieces(edit connection, region, move.to.edition, received)
+    }
+
     connection.send("READY {at + 1}\n")
   }
 
   connection.send("END\n")
 }
 
-fn send_pieces(edit connection: Connection, region: Region, edition: Edition) {
+// A device that claims more pieces than there are is confused, and mustn't be told that it's ready.
+fn check_progress(request: Request, groups: [Group]) {
+  state = database.state()
+  for group in groups {
+    for region, move in group {
+      piece_count = state.contents_of(region, move.to.edition).piece_count
+      if request.pieces_received(region, move.to.edition) > piece_count { fail Refusal.bad }
+    }
+  }
+}
+
+fn send_pieces(edit connection: Connection, region: Region, edition: Edition, first: Size) {
   checksums = store.read_state(database.state(), state => state.pieces_of(region, edition))
-  for index, checksum in checksums {
-    piece = store.read_state(database.state(), state => state.piece(checksum))
+  for index in first..checksums.size {
+    piece = store.read_state(database.state(), state => state.piece(checksums[index]))
     connection.send(replies.piece(region, index, piece))
   }
 }
