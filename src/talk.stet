@@ -72,7 +72,10 @@ fn answer_request(
     }
     :put(size, checksum) => put(edit connection, publisher else fail Refusal.denied, size, checksum)
     :publish(edition) => publish(edit connection, publisher else fail Refusal.denied, edition)
-    :list => connection.send(replies.listing(database.state().atlas))
+    :list => {
+      connection.reserve_memory(database.state().atlas.newest_editions.size() * max_line_size)
+      connection.send(replies.listing(database.state().atlas))
+    }
     :plan => {
       request = read_request(edit connection)
       send_plan(edit connection, request, make_plan(request))
@@ -111,6 +114,7 @@ fn make_plan(request: Request) -> List<Group> {
 }
 
 fn send_plan(edit connection: Connection, request: Request, groups: [Group]) {
+  connection.reserve_memory(groups.sum(group => group.size) * max_line_size)
   connection.send(replies.plan(database.state(), request.holdings, groups))
 }
 
