@@ -23,6 +23,8 @@ pub fn Atlas.revision(self, region: Region, edition: Edition) -> Revision? {
 
 // Oldest first.
 pub fn Atlas.revisions_after(self, region: Region, edition: Edition) -> List<Revision> {
+  claim every later in result { later.edition > edition }
+
   @borders.all()
     .under(region)
     .after((region, edition))

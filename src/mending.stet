@@ -8,24 +8,82 @@ type Border = (Region, Region)
 
 // The map's revisions have to come from the atlas. This ends because regions only move forward.
 pub fn mend(atlas: Atlas, edit map: TrailMap) {
-  var unchecked = Set<Border>()
-  for region, revision in map { add_borders(edit unchecked, region, revision) }
+  claim maps.is_joined(map)
+  claim has_only_advanced(old map, map)
 
+  var unchecked = all_borders(map)
   while not unchecked.is_empty() {
+    invariant has_only_advanced(old map, map)
+    invariant every a, first in map {
+      every b, second in map {
+        first.border(b) == second.border(a) or has_either(unchecked, a, b)
+      }
+    }
+
     var disturbed = Set<Border>()
-    for (a, b) in unchecked {
-      (lagging, leading) = order_if_torn(map, a, b) else continue
-      next = choose_revision(atlas, map, lagging, leading)
-      add_borders(edit disturbed, lagging, map[lagging])
-      add_borders(edit disturbed, lagging, next)
-      map[lagging] = next
+    for border in unchecked {
+      invariant has_only_advanced(old map, map)
+      invariant every a, first in map {
+        every b, second in map {
+          first.border(b) == second.border(a)
+            or has_either(disturbed, a, b)
+            or _rest.has((a, b))
+            or _rest.has((b, a))
+        }
+      }
+
+      mend_border(atlas, edit map, border, edit disturbed)
     }
 
     unchecked = disturbed
   }
 }
 
+// Both maps have the same regions, and none is older in `after`.
+pub spec fn has_only_advanced(before: TrailMap, after: TrailMap) -> Bool {
+  (every region, revision in before {
+    after.get(region) is some(now) and now.edition >= revision.edition
+  }) and (every region, _ in after { before.has(region) })
+}
+
+spec fn has_either(borders: Set<Border>, a: Region, b: Region) -> Bool {
+  borders.has((a, b)) or borders.has((b, a))
+}
+
+// Moves the older side of a torn border forward, and adds the borders that this may have torn.
+fn mend_border(atlas: Atlas, edit map: TrailMap, border: Border, edit disturbed: Set<Border>) {
+  claim has_only_advanced(old map, map)
+  claim every other in old disturbed { disturbed.has(other) }
+  claim every a, first in map {
+    every b, second in map {
+      spec was_torn = (old map)[a].border(b) != (old map)[b].border(a)
+      first.border(b) == second.border(a)
+        or has_either(disturbed, a, b)
+        or (was_torn and border != (a, b) and border != (b, a))
+    }
+  }
+
+  (lagging, leading) = order_if_torn(map, border.0, border.1) else return
+  next = choose_revision(atlas, map, lagging, leading)
+  add_borders(edit disturbed, lagging, map[lagging])
+  add_borders(edit disturbed, lagging, next)
+  map[lagging] = next
+}
+
+fn all_borders(map: TrailMap) -> Set<Border> {
+  claim every region, revision in map {
+    every neighbor, _ in revision.borders.value { result.has((region, neighbor)) }
+  }
+
+  var borders = Set<Border>()
+  for region, revision in map { add_borders(edit borders, region, revision) }
+  borders
+}
+
 fn add_borders(edit borders: Set<Border>, region: Region, revision: Revision) {
+  claim every border in old borders { borders.has(border) }
+  claim every neighbor, _ in revision.borders.value { borders.has((region, neighbor)) }
+
   for neighbor, _ in revision.borders.value { borders.add((region, neighbor)) }
 }
 
@@ -40,6 +98,10 @@ fn order_if_torn(map: TrailMap, a: Region, b: Region) -> Border? {
 // Returns the oldest of the later revisions that fit `leading` and leave the fewest borders torn.
 // The first that fits could have a detour that was undone since, and would drag in its far side.
 fn choose_revision(atlas: Atlas, map: TrailMap, lagging: Region, leading: Region) -> Revision {
+  require map.has(lagging) and map.has(leading)
+  claim result.edition > map[lagging].edition
+  claim result.border(leading) == map[leading].border(lagging)
+
   fitting = atlas.revisions_after(lagging, map[lagging].edition)
     .filter(later => later.border(leading) == map[leading].border(lagging))
 
