@@ -23,26 +23,98 @@ pub fn Request.pieces_received(self, region: Region, edition: Edition) -> Size {
 }
 
 pub fn plan(atlas: Atlas, request: Request) -> List<Group> {
-  var held: TrailMap = Map(), wanted: TrailMap = Map()
-  for region, edition in request.holdings { held[region] = look_up(atlas, region, edition) }
-  for region, wish in request.wishes {
-    edition = match wish {
+  // **I never go back,** from the editions that the device itself named.
+  claim if succeeds {
+    every group in result {
+      every region, move in group { move.to.edition >= (request.holdings.get(region) else 0) }
+    }
+  }
+
+  held = look_up(atlas, request.holdings)
+  plan_between(atlas, held, look_up(atlas, wished_editions(atlas, request.wishes)))
+}
+
+fn wished_editions(atlas: Atlas, wishes: Map<Region, Wish>) -> Map<Region, Edition> {
+  var editions = Map<Region, Edition>()
+  for region, wish in wishes {
+    editions[region] = match wish {
       :newest => atlas.newest_editions.get(region) else fail Refusal.unknown(region, none)
       :at_least(edition) => edition
     }
-
-    wanted[region] = look_up(atlas, region, edition)
   }
 
-  plan_between(atlas, held, wanted)
+  editions
 }
 
-fn look_up(atlas: Atlas, region: Region, edition: Edition) -> maps.Revision {
-  atlas.revision(region, edition) else fail Refusal.unknown(region, edition)
+fn look_up(atlas: Atlas, editions: Map<Region, Edition>) -> TrailMap {
+  claim if succeeds {
+    every region, edition in editions {
+      result.get(region) is some(found) and found.edition == edition
+    }
+  }
+
+  var map: TrailMap = Map()
+  for region, edition in editions {
+    map[region] = atlas.revision(region, edition) else fail Refusal.unknown(region, edition)
+  }
+
+  map
 }
 
 fn plan_between(atlas: Atlas, held: TrailMap, wanted: TrailMap) -> List<Group> {
+  claim succeeds == maps.is_joined(held)
+
+  // **My trails join,** whichever groups are switched on.
+  claim if succeeds {
+    every on: Set<Int> {
+      every device: TrailMap {
+        if is_switched(held, result, on, device) { maps.is_joined(device) }
+      }
+    }
+  }
+
+  // **I'm told why.**
+  claim if succeeds {
+    every group in result { groups.is_explained(held, Set.of(wanted.keys()), group) }
+  }
+
+  // **I never go back.**
+  claim if succeeds {
+    every group in result {
+      every region, move in group { move.to.edition >= (held.get(region)?.edition else 0) }
+    }
+  }
+
+  // **I get what I asked for,** unless I have it already.
+  claim if succeeds {
+    every region, revision in wanted {
+      (held.get(region)?.edition else 0) >= revision.edition or any group in result {
+        group.get(region) is some(move) and move.to.edition >= revision.edition
+      }
+    }
+  }
+
   if maps.find_tear(held) is some(tear) { fail Refusal.torn(tear) }
+
+  var update = with_wishes(held, wanted)
+  mending.mend(atlas, edit update.target)
+  update.split()
+}
+
+// Returns an update whose target is what's held, with the wishes that aren't met yet laid over it.
+fn with_wishes(held: TrailMap, wanted: TrailMap) -> Update {
+  claim identical(result.held, held)
+  claim every region in result.wished { wanted.has(region) }
+  claim every region, revision in held {
+    result.target.get(region) is some(next) and next.edition >= revision.edition
+  }
+
+  claim every region, revision in wanted {
+    (held.get(region)?.edition else 0) >= revision.edition
+      or (result.wished.has(region)
+        and result.target.get(region) is some(next)
+        and next.edition == revision.edition)
+  }
 
   var target = copy held, wished = Set<Region>()
   for region, revision in wanted {
@@ -51,6 +123,17 @@ fn plan_between(atlas: Atlas, held: TrailMap, wanted: TrailMap) -> List<Group> {
     wished.add(region)
   }
 
-  mending.mend(atlas, edit target)
-  Update { held, target, wished }.split()
+  Update { held, target, wished }
+}
+
+// Each of the device's regions is as a group that's `on` has it, or as it was held if none has it.
+spec fn is_switched(held: TrailMap, plan: [Group], on: Set<Int>, device: TrailMap) -> Bool {
+  every region, revision in device {
+    is_moved = any at in 0..plan.size {
+      on.has(at) and plan[at].get(region) is some(move) and identical(revision, move.to)
+    }
+
+    is_left = every at in 0..plan.size { not (on.has(at) and plan[at].has(region)) }
+    is_moved or (is_left and held.get(region) is some(kept) and identical(revision, kept))
+  }
 }
