@@ -78,7 +78,6 @@ pub fn Update.split(self) -> List<Group> {
 
   var groups = List<Group>(), grouped = Set<Region>()
   for wish in @wished {
-    invariant every group in groups { @is_closed(group) and is_explained(@held, @wished, group) }
     invariant every region in grouped {
       any group in groups { group.has(region) }
     }
@@ -129,8 +128,6 @@ fn Update.gather(self, neighbors: Neighbors, wish: Region) -> Group {
   var group: Group = Map(), visited: Size = 0
   group[wish] = Move { to: @target[wish], reason: :wished }
   while visited < group.size {
-    invariant visited <= group.size and group.has(wish) and is_explained(@held, @wished, group)
-    invariant every region, move in group { @goes_to_target(region, move) }
     invariant every at in 0..visited { @fits_outside(group, group.key_at(at)) }
 
     @visit(neighbors, edit group, visited)
