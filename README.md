@@ -1,3 +1,111 @@
 # Trail Maps That Join
 
-A TCP server that updates a hiker's map regions, and keeps their trails connected. See SPEC.md.
+A TCP server that updates a hiker's map regions. If a rerouted trail crosses into a neighbor that the hiker holds in an older edition, it adds that neighbor too, and says which crossing forced it. The update comes as checked pieces, in groups that can be switched on separately, so an interrupted update still leaves a joined-up map.
+
+## Try it
+    stet build
+    PUBLISHERS=survey:change-me-to-a-random-token tmp/main --listen 127.0.0.1:7400 --data data
+
+PUBLISHERS is a comma-separated list of `name:token`. Without it, the server is read-only. In another bash shell, publish two editions, and update a device that holds the first:
+
+```bash
+exec 3<> /dev/tcp/127.0.0.1/7400
+sum=$(printf 'map' | sha256sum | cut -c1-64)
+echo "AUTH change-me-to-a-random-token
+PUT 3 $sum
+map" >&3
+for edition in 1 2; do
+  echo "PUBLISH $edition
+REGION ridge
+CROSS valley high-route 4650000$edition 7800000
+PIECE $sum
+REGION valley
+CROSS ridge high-route 4650000$edition 7800000
+PIECE $sum
+END" >&3
+done
+printf '%s\n' UPDATE 'HAVE ridge 1' 'HAVE valley 1' 'WANT ridge' END >&3
+sed '/^END/q' <&3
+```
+
+After four OKs, that prints the update (its checksums are shortened here):
+
+    OK 1
+    GROUP 1
+    MOVE ridge 1 2 3 1 00cedcd7… wished
+    MOVE valley 1 2 3 1 00cedcd7… forced ridge high-route 46500002 7800000
+    PIECE ridge 0 3 60be9861…
+    map
+    PIECE valley 0 3 60be9861…
+    map
+    READY 1
+    END
+
+## The protocol
+Lines are words separated by spaces, and end in LF or CR LF. A region's or a trail's name is 1 to 64 of `a-z`, `0-9` and `-`. A *crossing* is `trail latitude longitude`, in whole millionths of a degree. A *checksum* is SHA-256 in hex. Editions are numbered from 1 across the whole atlas, and each revises some regions. A region's edition is the one that revised it.
+
+There's no TLS, so carry a publisher's connection over a network or a tunnel that you trust. Checksums catch damage, and not forgery.
+
+### Hikers
+`LIST` is answered by `OK newest-edition`, a `REGION region edition` for each region's newest, and `END`.
+
+`PLAN` and `UPDATE` are followed by any of these lines, and then `END`:
+
+| Line | Meaning |
+|-|-|
+| `HAVE region edition` | The device has this switched on. List everything that it holds. |
+| `WANT region` | It wants the newest edition, whether or not it holds the region. |
+| `WANT region edition` | It wants that edition or a later one. |
+| `GOT region edition count` | It has the first `count` pieces of that edition. PLAN ignores this. |
+
+Both are answered by `OK group-count`, and for each group `GROUP number` and its moves:
+
+    MOVE region from to bytes piece-count checksum wished
+    MOVE region from to bytes piece-count checksum forced neighbor crossing
+
+`from` is `-` for a region that isn't held. The checksum is that of the pieces' 32-byte checksums, in order. A forcing crossing is in the neighbor's new edition and not in the region's held one, or the other way around.
+
+PLAN then sends `END`. UPDATE first sends each group's pieces, followed by `READY number`. A piece is `PIECE region index size checksum`, counting from 0, and then that many bytes and a LF. A region's data is its pieces, one after another. Once a group is ready, the device checks its checksums, and switches on all of its regions at once. Any groups may be switched on, in any order.
+
+**To resume,** send UPDATE again, with what the device holds now and a GOT for each region that it has pieces of. To finish the same plan even if newer editions have appeared, replace the wishes with a WANT for each remaining move at its `to` edition. The server keeps no session, and never removes an edition, so that works after any delay.
+
+### Publishers
+Each of these is answered by `OK`. A PUT or a PUBLISH is on disk by then, and is safe to send again.
+- `AUTH token` comes first.
+- `PUT size checksum`, then that many bytes and a LF, stores a piece.
+- `PUBLISH edition` adds the next edition. For each region that it revises, send `REGION region`, a `CROSS neighbor crossing` for each of its crossings, and a `PIECE checksum` for each of its pieces in order. Then send `END`. If a crossing changes, both of its regions have to be in the edition.
+
+### Errors
+| Reply | Meaning |
+|-|-|
+| `ERR torn region neighbor crossing` | In the device's map or the new edition, the region has this crossing and the neighbor doesn't. |
+| `ERR unknown region [edition]` | There's no such region, or that edition didn't revise it. |
+| `ERR checksum` | The piece doesn't match its checksum. |
+| `ERR missing checksum` | The edition lists a piece that hasn't been PUT. |
+| `ERR edition number` | The next edition has to have this number. |
+| `ERR full` | The atlas would have too many regions. |
+| `ERR busy` | Try later. The connection may be closed. |
+| `ERR bad` | The request is malformed or over a limit. The connection is closed. |
+| `ERR denied` | The token is wrong or missing. The connection is closed. |
+| `ERR down` | The store failed, perhaps partway through an update, and a write may or may not have been saved. The connection is closed. |
+
+The limits are 10,000 regions, 1,000 crossings and 65,536 pieces in a revision, 64 KiB in a piece, 512 bytes in a line, and 250,000 lines between a command and its END. A request has two minutes to arrive, and a client that's silent or stops reading for a minute is dropped.
+
+## How sure it is
+**Proved,** of every plan that's made from the revisions that a request names:
+- Whichever of its groups are switched on, any two regions on the device list the same crossings between them.
+- Each region that wasn't wished for names a crossing on which its held edition disagrees with the new edition of an earlier region in its group.
+- No region moves to an older edition.
+- Each wish is met by the plan, or was met already. Holdings are refused as torn exactly when they are.
+
+It's also proved that a `Piece`, which is what the server stores and sends, matches its checksum. Looking up the named revisions, reading requests and writing replies are only tested.
+
+**Checked on every call:** an edition joins up before it's published, a piece matches its checksum before it's stored and before it's sent, and no change alters or removes a published revision or piece.
+
+**Only tested:**
+- Planning always finishes with a plan if the holdings are joined, no region is in two groups, and no group could be split. If no border has ever gone back to crossings that it had before, no other plan moves fewer regions or moves any less far. These are compared with an exhaustive search on random histories.
+- Resuming sends just the missing pieces, and only a publisher can write.
+- An edition survives crashes and disk faults whole or not at all, and clients that act at once don't disturb each other.
+
+## The code
+In src/, maps.stet defines a joined map, and atlas.stet and state.stet keep what's published. planning.stet makes a plan in two steps: mending.stet chooses editions that join, and groups.stet divides the moves and explains them. talk.stet handles a connection, with requests.stet and replies.stet. test/interrupted.py has a small device that resumes.
