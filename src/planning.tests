@@ -65,6 +65,17 @@ test "a wish for an old edition gets a later one if a held neighbor needs that" 
   expect plan(rerouted(), request).map(describe) == ["a2"]
 }
 
+test "a region that's published late forces a neighbor that's older than the trail to it" {
+  var atlas = row_of_three()
+  publish(edit atlas, [("c", [("b", 1), ("d", 2)])])
+  expect planned(atlas, first_editions, ["c"]) == ["c2"]
+  expect planned(atlas, first_editions, ["d"]) fails :unknown("d", none)
+
+  publish(edit atlas, [("d", [("c", 2)])])
+  expect planned(atlas, first_editions, ["c"]) == ["c2"]
+  expect planned(atlas, first_editions, ["d"]) == ["d3, c2 by d at 2"]
+}
+
 test "an unknown region or edition is refused, and so is a torn map" {
   expect planned(rerouted(), [], ["z"]) fails :unknown("z", none)
   expect planned(rerouted(), [("a", 3)], ["a"]) fails :unknown("a", some(3))

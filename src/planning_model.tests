@@ -3,11 +3,12 @@
 import random
 import ./atlas { Atlas }
 import ./groups { Group }
-import ./maps { Latitude, Region }
-import ./planning { Request }
+import ./maps { Edition, Latitude, Region }
+import ./planning { Request, Wish }
 import ./samples { crossing_at, publish }
 
-const names: List<Region> = ["a", "b", "c", "d"]
+const names: List<Region> = ["a", "b", "c", "d", "e"]
+const edition_count = 8
 
 // One edition of the whole atlas. `crossings[a][b]` has the latitudes on that border, in order.
 data Survey { is_revised: List<Bool>, crossings: List<List<List<Latitude>>> }
@@ -18,15 +19,20 @@ type Device = List<Int>
 // `surveys[0]` is the empty world before the first edition.
 data History { surveys: List<Survey> }
 
-// With `has_undoing`, a border may go back to crossings that it had before.
-fn random_history(edit rng: random.Rng, has_undoing: Bool) -> History {
-  var crossings = List.filled(4, List.filled(4, List<Latitude>()))
-  var surveys: List<Survey> = [Survey { is_revised: List.filled(4, false), crossings }]
-  for edition in 1..=6 {
-    var is_revised = List.filled_by(4, _ => edition == 1 or rng.below(8) == 0)
+// With `has_undoing`, a border may go back to crossings that it had before. With `has_latecomers`,
+// a region may be published late or never, while its neighbors' trails already lead to it.
+fn random_history(edit rng: random.Rng, has_undoing: Bool, has_latecomers: Bool) -> History {
+  first_editions = List.filled_by(names.size, _ => {
+    if has_latecomers and rng.below(2) == 0 { 2 + rng.below(edition_count) } else { 1 }
+  })
+
+  var crossings = List.filled(names.size, List.filled(names.size, List<Latitude>()))
+  var surveys: List<Survey> = [Survey { is_revised: List.filled(names.size, false), crossings }]
+  for edition in 1..=edition_count {
+    var is_revised = first_editions.map(first => edition == first or rng.below(8) == 0)
     for _ in 0..1 + rng.below(2) {
-      a = rng.below(4)
-      b = (a + 1 + rng.below(3)) % 4
+      a = rng.below(names.size)
+      b = (a + 1 + rng.below(names.size - 1)) % names.size
       choices: List<List<Latitude>> = if has_undoing {
         [[], [1], [2], [1, 2]]
       } else {
@@ -37,6 +43,10 @@ fn random_history(edit rng: random.Rng, has_undoing: Bool) -> History {
       crossings[b][a] = crossings[a][b]
       is_revised[a] = true
       is_revised[b] = true
+    }
+
+    for region, first in first_editions {
+      if edition < first { is_revised[region] = false }
     }
 
     surveys.push(Survey { is_revised, crossings })
@@ -76,7 +86,7 @@ fn History.border(self, device: Device, a: Int, b: Int) -> List<Latitude> {
 }
 
 fn History.is_joined(self, device: Device) -> Bool {
-  for a in 0..4 {
+  for a in 0..names.size {
     for b in 0..a {
       if device[a] > 0 and device[b] > 0 and @border(device, a, b) != @border(device, b, a) {
         return false
@@ -182,14 +192,17 @@ fn revisions_in(group: Group) -> List<(Region, Int)> {
 test "plans obey the rules, and are the smallest if no border was ever changed back" (
   seed: u64,
   has_undoing: Bool,
+  has_latecomers: Bool,
 ) {
   var rng = random.new(seed)
-  history = random_history(edit rng, has_undoing)
+  history = random_history(edit rng, has_undoing, has_latecomers)
   atlas = history.published()
   for _ in 0..10 {
-    var request = Request {}, held: Device = [0, 0, 0, 0], least: Device = [0, 0, 0, 0]
+    var request = Request {}
+    var held: Device = List.filled(names.size, 0), least: Device = List.filled(names.size, 0)
     for region, name in names {
       editions = history.editions_of(region)
+      if editions.is_empty() { continue }
       if rng.below(5) > 0 {
         // Early editions leave the most to do, and join more often.
         held[region] = editions[min(rng.below(editions.size), rng.below(editions.size))]
@@ -215,8 +228,56 @@ test "plans obey the rules, and are the smallest if no border was ever changed b
     check_resuming(atlas, request, groups, rng.below(groups.size + 1))
     if not has_undoing {
       for other in history.joined_from(least) {
-        for region in 0..4 { expect after[region] <= other[region] }
+        for region in 0..names.size { expect after[region] <= other[region] }
       }
     }
   }
+}
+
+test "a region can be held or wished for at just the editions that revised it" (seed: u64) {
+  var rng = random.new(seed)
+  history = random_history(edit rng, has_undoing: true, has_latecomers: true)
+  atlas = history.published()
+  for region, name in names {
+    editions = history.editions_of(region)
+    newest = Request { wishes: Map.of_pairs([(name, Wish.newest)]) }
+    if editions.last() is some(last) {
+      expect planning.plan(atlas, newest).map(revisions_in) == [[(name, last)]]
+    } else {
+      expect planning.plan(atlas, newest) fails :unknown(unknown, none) and unknown == name
+    }
+
+    for edition in 1..=edition_count + 1 {
+      holding = Request { holdings: Map.of_pairs([(name, Edition(edition))]) }
+      wishing = Request { wishes: Map.of_pairs([(name, Wish.at_least(edition))]) }
+      if editions.has(edition) {
+        expect planning.plan(atlas, holding).is_empty()
+        expect planning.plan(atlas, wishing).map(revisions_in) == [[(name, edition)]]
+      } else {
+        for request in [holding, wishing] {
+          expect planning.plan(atlas, request) fails :unknown(unknown, some(at))
+            and (unknown, at) == (name, edition)
+        }
+      }
+    }
+  }
+}
+
+test "the random histories have trails to regions that come late, and that never come" {
+  var rng = random.new(1), late_count = 0, never_count = 0
+  for _ in 0..100 {
+    history = random_history(edit rng, has_undoing: false, has_latecomers: true)
+    for region in 0..names.size {
+      first = history.editions_of(region).first()
+      is_led_to = history.surveys[..first else history.surveys.size].any(survey => {
+        any other, is_revised in survey.is_revised {
+          is_revised and not survey.crossings[other][region].is_empty()
+        }
+      })
+
+      if is_led_to and first is none { never_count += 1 } else if is_led_to { late_count += 1 }
+    }
+  }
+
+  expect late_count >= 50 and never_count >= 10
 }
