@@ -2,7 +2,7 @@
 
 ## Open questions
 SPEC.md is a brief, so these were decided here. The owner may want another answer.
-- **How far does a forced neighbor move?** To the edition that mends the border and upsets the fewest of its other borders, and the oldest of those. Taking it to its newest edition would often drag in further regions. A hiker who wants the newest wishes for it. The choice looks only at that region's own borders, so where a border was changed and later changed back, a smaller plan may exist, though no region can be left out of the one that's given.
+- **How far does a forced neighbor move?** To the edition that mends the border and upsets the fewest of its other borders, and the oldest of those. Taking it to its newest edition would often drag in further regions. A hiker who wants the newest wishes for it. The choice looks only at that region's own borders, so where a border was changed and later changed back, a smaller plan may exist, though no region can be left out of the one that's given. If working out one plan moves a region more than eight times, it then just takes the oldest edition that mends the border. That bounds a plan's work without refusing any request, and only matters where a border was changed back.
 - **What if the device's map is torn before the update?** The request is refused, and the reply names the crossing. With two tears, no group could be switched on by itself and leave the map joined. The device can drop one of the two regions, and wish for it again.
 - **Must groups be switched on in order?** No. "Separately" is taken to mean any of them, in any order.
 - **Who may call?** Anyone may read maps. Publishing takes a token.

@@ -1,7 +1,7 @@
 // The borders of every revision that has been published. The atlas is joined as of each edition, so
 // a region that lags behind its neighbor always has a later revision that fits.
 import server/store
-import ./maps { Borders, Edition, Region, Revision, TrailMap }
+import ./maps { Borders, Crossing, Edition, Region, Revision, TrailMap }
 import ./refusal { Refusal }
 
 pub const max_regions = 10_000
@@ -29,6 +29,27 @@ pub fn Atlas.revisions_after(self, region: Region, edition: Edition) -> List<Rev
     .under(region)
     .after((region, edition))
     .map(row => { Revision { edition: row.key().1, borders: row.value() } })
+}
+
+// The oldest revision after `edition` that has just these crossings to `neighbor`. It reads none
+// beyond that one.
+pub fn Atlas.next_fitting(
+  self,
+  region: Region,
+  edition: Edition,
+  neighbor: Region,
+  crossings: Set<Crossing>,
+) -> Revision? {
+  claim if result is some(later) {
+    later.edition > edition and later.border(neighbor) == crossings
+  }
+
+  for row in @borders.all().under(region).after((region, edition)) {
+    later = Revision { edition: row.key().1, borders: row.value() }
+    if later.border(neighbor) == crossings { return later }
+  }
+
+  none
 }
 
 // Adds the next edition, which revises these regions and leaves the others as they are.

@@ -6,12 +6,19 @@ import ./maps { Region, Revision, TrailMap }
 // A region and one of its neighbors.
 type Border = (Region, Region)
 
+// A look ahead reads all of a region's later revisions, and a request can make a region move once
+// for each of them. So only its first few moves look ahead. The others read just the revisions that
+// they pass, and mending reads none more than `limit + 1` times.
+type LookAheads { limit: Size, counts: Map<Region, Int> = Map() }
+
+const max_look_aheads = 8
+
 // The map's revisions have to come from the atlas. This ends because regions only move forward.
-pub fn mend(atlas: Atlas, edit map: TrailMap) {
+pub fn mend(atlas: Atlas, edit map: TrailMap, look_ahead_limit: Size = max_look_aheads) {
   claim maps.is_joined(map)
   claim has_only_advanced(old map, map)
 
-  var unchecked = all_borders(map)
+  var unchecked = all_borders(map), look_aheads = LookAheads { limit: look_ahead_limit }
   while not unchecked.is_empty() {
     invariant has_only_advanced(old map, map)
     invariant every a, first in map {
@@ -32,7 +39,7 @@ pub fn mend(atlas: Atlas, edit map: TrailMap) {
         }
       }
 
-      mend_border(atlas, edit map, border, edit disturbed)
+      mend_border(atlas, edit map, border, edit disturbed, edit look_aheads)
     }
 
     unchecked = disturbed
@@ -51,7 +58,13 @@ spec fn has_either(borders: Set<Border>, a: Region, b: Region) -> Bool {
 }
 
 // Moves the older side of a torn border forward, and adds the borders that this may have torn.
-fn mend_border(atlas: Atlas, edit map: TrailMap, border: Border, edit disturbed: Set<Border>) {
+fn mend_border(
+  atlas: Atlas,
+  edit map: TrailMap,
+  border: Border,
+  edit disturbed: Set<Border>,
+  edit look_aheads: LookAheads,
+) {
   claim has_only_advanced(old map, map)
   claim every other in old disturbed { disturbed.has(other) }
   claim every a, first in map {
@@ -64,7 +77,7 @@ fn mend_border(atlas: Atlas, edit map: TrailMap, border: Border, edit disturbed:
   }
 
   (lagging, leading) = order_if_torn(map, border.0, border.1) else return
-  next = choose_revision(atlas, map, lagging, leading)
+  next = choose_revision(atlas, map, lagging, leading, look_aheads.take_one(lagging))
   add_borders(edit disturbed, lagging, map[lagging])
   add_borders(edit disturbed, lagging, next)
   map[lagging] = next
@@ -95,18 +108,41 @@ fn order_if_torn(map: TrailMap, a: Region, b: Region) -> Border? {
   if first.edition < second.edition { (a, b) } else { (b, a) }
 }
 
-// Returns the oldest of the later revisions that fit `leading` and leave the fewest borders torn.
-// The first that fits could have a detour that was undone since, and would drag in its far side.
-fn choose_revision(atlas: Atlas, map: TrailMap, lagging: Region, leading: Region) -> Revision {
+// Returns false if the region has none left.
+fn LookAheads.take_one(edit self, region: Region) -> Bool {
+  edit count = @counts.get_or_insert(region, 0)
+  if count >= @limit { return false }
+  count += 1
+  true
+}
+
+// Returns the oldest of the later revisions that fit `leading`. That one could have a detour that
+// was undone since, and drag in its far side. So a look ahead takes the oldest of those that leave
+// the fewest borders torn.
+fn choose_revision(
+  atlas: Atlas,
+  map: TrailMap,
+  lagging: Region,
+  leading: Region,
+  looks_ahead: Bool,
+) -> Revision {
   require map.has(lagging) and map.has(leading)
   claim result.edition > map[lagging].edition
   claim result.border(leading) == map[leading].border(lagging)
 
-  fitting = atlas.revisions_after(lagging, map[lagging].edition)
-    .filter(later => later.border(leading) == map[leading].border(lagging))
-
-  fitting.min_by(later => count_torn_borders(map, lagging, later))
+  crossings = map[leading].border(lagging)
+  oldest = atlas.next_fitting(lagging, map[lagging].edition, leading, crossings)
     else panic("the atlas was joined as of the leading region's edition")
+  if not looks_ahead { return oldest }
+
+  var best = oldest, fewest = count_torn_borders(map, lagging, oldest)
+  for later in atlas.revisions_after(lagging, oldest.edition) {
+    if later.border(leading) != crossings { continue }
+    count = count_torn_borders(map, lagging, later)
+    if count < fewest { (best, fewest) = (later, count) }
+  }
+
+  best
 }
 
 // Of the borders that the region has now or would have at `later`.

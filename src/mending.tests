@@ -2,9 +2,13 @@ import ./maps { Edition }
 import ./samples { map_of, publish, row_of_three }
 
 // Returns the regions' editions after mending.
-fn mended(atlas: Atlas, editions: [(Region, Edition)]) -> List<Edition> {
+fn mended(
+  atlas: Atlas,
+  editions: [(Region, Edition)],
+  look_ahead_limit: Size = max_look_aheads,
+) -> List<Edition> {
   var map = map_of(atlas, editions)
-  mend(atlas, edit map)
+  mend(atlas, edit map, look_ahead_limit)
   map.map((_, revision) => revision.edition)
 }
 
@@ -36,10 +40,19 @@ test "a trail that was closed moves the neighbor that still has it" {
   expect mended(atlas, [("a", 3), ("b", 1), ("c", 1)]) == [3, 3, 2]
 }
 
-test "a detour that was undone is skipped" {
+test "a detour that was undone is skipped, unless the region has no look aheads left" {
   var atlas = row_of_three()
   publish(edit atlas, [("b", [("a", 1), ("c", 2)]), ("c", [("b", 2)])])
   publish(edit atlas, [("a", [("b", 3)]), ("b", [("a", 3), ("c", 2)])])
   publish(edit atlas, [("b", [("a", 3), ("c", 1)]), ("c", [("b", 1)])])
   expect mended(atlas, [("a", 3), ("b", 1), ("c", 1)]) == [3, 4, 1]
+  expect mended(atlas, [("a", 3), ("b", 1), ("c", 1)], look_ahead_limit: 1) == [3, 4, 1]
+  expect mended(atlas, [("a", 3), ("b", 1), ("c", 1)], look_ahead_limit: 0) == [3, 3, 2]
+}
+
+test "each region has look aheads of its own" {
+  var look_aheads = LookAheads { limit: 2 }
+  for region in [Region("a"), "b"] {
+    for count in 1..=4 { expect look_aheads.take_one(region) == (count <= 2) }
+  }
 }

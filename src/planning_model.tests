@@ -4,8 +4,9 @@ import random
 import ./atlas { Atlas }
 import ./groups { Group }
 import ./maps { Edition, Latitude, Region }
+import ./mending
 import ./planning { Request, Wish }
-import ./samples { crossing_at, publish }
+import ./samples { crossing_at, map_of, publish }
 
 const names: List<Region> = ["a", "b", "c", "d", "e"]
 const edition_count = 8
@@ -169,6 +170,12 @@ fn check_reasons(history: History, held: Device, least: Device, group: Group) {
   }
 }
 
+fn check_smallest(history: History, least: Device, after: Device) {
+  for other in history.joined_from(least) {
+    for region in 0..names.size { expect after[region] <= other[region] }
+  }
+}
+
 // After `done` groups, wishing for the remaining moves' editions gives just the remaining groups.
 fn check_resuming(atlas: Atlas, first: Request, groups: [Group], done: Size) {
   var request = Request { holdings: first.holdings }
@@ -226,11 +233,29 @@ test "plans obey the rules, and are the smallest if no border was ever changed b
     groups = planning.plan(atlas, request)
     after = check_plan(history, held, least, groups)
     check_resuming(atlas, request, groups, rng.below(groups.size + 1))
-    if not has_undoing {
-      for other in history.joined_from(least) {
-        for region in 0..names.size { expect after[region] <= other[region] }
-      }
-    }
+    if not has_undoing { check_smallest(history, least, after) }
+  }
+}
+
+// These histories are too short to use up a real plan's look aheads.
+test "with few look aheads or none, mending still joins, and is the smallest without undoing" (
+  seed: u64,
+  has_undoing: Bool,
+  has_latecomers: Bool,
+) {
+  var rng = random.new(seed)
+  history = random_history(edit rng, has_undoing, has_latecomers)
+  atlas = history.published()
+  for look_ahead_limit in 0..3 {
+    least: Device =
+      List.filled_by(names.size, region => rng.choice(history.editions_of(region)) else 0)
+    editions = names.filter_map(name => (name, try Edition.of(least[number_of(name)])))
+    var map = map_of(atlas, editions)
+    mending.mend(atlas, edit map, look_ahead_limit)
+
+    after: Device = names.map(name => Int(map.get(name)?.edition else 0))
+    expect history.joined_from(least).has(after)
+    if not has_undoing { check_smallest(history, least, after) }
   }
 }
 
