@@ -84,7 +84,7 @@ Each of these is answered by `OK`. A PUT or a PUBLISH is on disk by then, and is
 | `ERR missing checksum` | The edition lists a piece that hasn't been PUT. |
 | `ERR edition number` | The next edition has to have this number. |
 | `ERR full` | The atlas would have too many regions. |
-| `ERR busy` | Try later. The connection may be closed. |
+| `ERR busy` | The server is short of memory or time, so try later. This may come partway through an update, which can be resumed. The connection may be closed. |
 | `ERR bad` | The request is malformed or over a limit. The connection is closed. |
 | `ERR denied` | The token is wrong or missing. The connection is closed. |
 | `ERR down` | The store failed, perhaps partway through an update, and a write may or may not have been saved. The connection is closed. |

@@ -3,6 +3,7 @@ import codec
 import sha256
 import tasks
 import server/scenarios { checkpoint, count_writes_containing, send_sigterm, write_bytes }
+import server/slots
 
 with scenarios
 
@@ -200,6 +201,26 @@ test "a plan that's made during a publication has all of that edition or none of
     expect later.contains("ridge 1 4") and later.contains("valley 1 4")
     expect reply == later or reply == first_plan() + "END\n"
   })
+}
+
+test "a hiker who can't get a turn at planning is told to try later, and can" {
+  scenarios.run(
+    () => with slots.Slots = slots.SlotTable.new() {
+      tasks.cancel_when(main, () => {
+        _ = tasks.map_index(
+          4,
+          _ => slots.run_when_free("plans", () => 4, 1s, () => tasks.sleep(45s)),
+        )
+        _ = tasks.sleep(forever)
+      })
+    },
+    settings: ["--listen", "127.0.0.1:8090"],
+    () => {
+      expect write_bytes("hiker", "PLAN\nEND\n", 35s).bytes() == "ERR busy\n"
+      expect send("hiker", "LIST\n") == "OK 0\nEND\n"
+      expect write_bytes("hiker", "PLAN\nEND\n", 35s).bytes() == "OK 0\nEND\n"
+    },
+  )
 }
 
 // ## Updates

@@ -21,6 +21,14 @@ const max_line_size = 512
 const max_request_lines = 250_000
 const max_plans_at_once = 4
 
+// Near the memory limit, a connection that allocates is reset with no reply. So anything large
+// reserves its memory first, and is told `ERR busy` if that doesn't come free. A reservation lasts
+// until the connection sends, or waits for input.
+const lines_per_reservation = 1_000
+const memory_per_line = 1_024            // As the request holds it, once it's parsed.
+const memory_per_planned_region = 2_048  // Its part of a plan, and the lines that describe that.
+const memory_per_listed_piece = 128      // Its checksum, as it's read from disk and copied.
+
 pub const options: listener.Options = listener.Options {
   request_read_timeout: 2m,
   shutdown_timeout: 4s,
@@ -78,7 +86,7 @@ fn answer_request(
     }
     :plan => {
       request = read_request(edit connection)
-      send_plan(edit connection, request, make_plan(request))
+      send_plan(edit connection, request, make_plan(edit connection, request))
       connection.send("END\n")
     }
     :update => update(edit connection, read_request(edit connection))
@@ -87,7 +95,11 @@ fn answer_request(
 
 // Passes the rest of a request's lines to `add_line`, up to its END.
 fn read_lines(edit connection: Connection, add_line: fn([u8]) fails Refusal) {
-  for _ in 0..=max_request_lines {
+  for count in 0..=max_request_lines {
+    if count > 0 and count % lines_per_reservation == 0 {
+      connection.reserve_memory(lines_per_reservation * memory_per_line)
+    }
+
     line = connection.read_line(max_line_size)
     if requests.is_end(line) { return }
     add_line(line)
@@ -105,7 +117,10 @@ fn read_request(edit connection: Connection) -> Request {
 }
 
 // A plan is made from one snapshot of the atlas, while other clients are served.
-fn make_plan(request: Request) -> List<Group> {
+fn make_plan(edit connection: Connection, request: Request) -> List<Group> {
+  connection.reserve_memory(
+    (request.holdings.size + request.wishes.size) * memory_per_planned_region
+  )
   groups = slots.run_when_free("plans", () => max_plans_at_once, 30s, () => {
     store.read_state(database.state(), state => planning.plan(state.atlas, request))
   })
@@ -114,13 +129,12 @@ fn make_plan(request: Request) -> List<Group> {
 }
 
 fn send_plan(edit connection: Connection, request: Request, groups: [Group]) {
-  connection.reserve_memory(groups.sum(group => group.size) * max_line_size)
   connection.send(replies.plan(database.state(), request.holdings, groups))
 }
 
 // What's published never changes, so editions that appear meanwhile don't disturb a long download.
 fn update(edit connection: Connection, request: Request) {
-  groups = make_plan(request)
+  groups = make_plan(edit connection, request)
   check_progress(request, groups)
   send_plan(edit connection, request, groups)
   for at, group in groups {
@@ -147,6 +161,10 @@ fn check_progress(request: Request, groups: [Group]) {
 }
 
 fn send_pieces(edit connection: Connection, region: Region, edition: Edition, first: Size) {
+  // Partway through a reply, the listener would reset the connection rather than say goodbye.
+  piece_count = database.state().contents_of(region, edition).piece_count
+  connection.reserve_memory(piece_count * memory_per_listed_piece) catch :full { fail Refusal.busy }
+
   checksums = store.read_state(database.state(), state => state.pieces_of(region, edition))
   for index in first..checksums.size {
     piece = store.read_state(database.state(), state => state.piece(checksums[index]))

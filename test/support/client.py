@@ -14,10 +14,10 @@ def checksum(data):
 
 
 @contextlib.contextmanager
-def server():
+def server(**settings):
     process = subprocess.Popen(
         [os.environ["PROGRAM"], "--listen", f"127.0.0.1:{PORT}"],
-        env={**os.environ, "PUBLISHERS": f"survey:{TOKEN}"},
+        env={**os.environ, "PUBLISHERS": f"survey:{TOKEN}", **settings},
         stdout=subprocess.PIPE,
     )
     try:
