@@ -16,14 +16,30 @@ pub Atlas is store.Tables
 
 pub fn Atlas.new() -> Atlas { Atlas {} }
 
-// Returns none unless that very edition revised the region.
+// That very edition revised the region.
+pub spec fn Atlas.has(self, region: Region, edition: Edition) -> Bool {
+  @borders.row((region, edition)) is not none
+}
+
+// The revision has just the borders that were published for the region in its edition.
+pub spec fn Atlas.has_revision(self, region: Region, revision: Revision) -> Bool {
+  @borders.row((region, revision.edition)) is some(borders) and identical(borders, revision.borders)
+}
+
+pub spec fn Atlas.has_all(self, map: TrailMap) -> Bool {
+  every region, revision in map { @has_revision(region, revision) }
+}
+
 pub fn Atlas.revision(self, region: Region, edition: Edition) -> Revision? {
+  claim (result is not none) == @has(region, edition)
+  claim if result is some(found) { found.edition == edition and @has_revision(region, found) }
+
   Revision { edition, borders: try @borders.get((region, edition)) }
 }
 
 // Oldest first.
 pub fn Atlas.revisions_after(self, region: Region, edition: Edition) -> List<Revision> {
-  claim every later in result { later.edition > edition }
+  claim every later in result { later.edition > edition and @has_revision(region, later) }
 
   @borders.all()
     .under(region)
@@ -41,7 +57,7 @@ pub fn Atlas.next_fitting(
   crossings: Set<Crossing>,
 ) -> Revision? {
   claim if result is some(later) {
-    later.edition > edition and later.border(neighbor) == crossings
+    later.edition > edition and @has_revision(region, later) and later.border(neighbor) == crossings
   }
 
   for row in @borders.all().under(region).after((region, edition)) {

@@ -15,12 +15,13 @@ const max_look_aheads = 8
 
 // The map's revisions have to come from the atlas. This ends because regions only move forward.
 pub fn mend(atlas: Atlas, edit map: TrailMap, look_ahead_limit: Size = max_look_aheads) {
-  claim maps.is_joined(map)
+  proved require atlas.has_all(map)
+  claim maps.is_joined(map) and atlas.has_all(map)
   claim has_only_advanced(old map, map)
 
   var unchecked = all_borders(map), look_aheads = LookAheads { limit: look_ahead_limit }
   while not unchecked.is_empty() {
-    invariant has_only_advanced(old map, map)
+    invariant has_only_advanced(old map, map) and atlas.has_all(map)
     invariant every a, first in map {
       every b, second in map {
         first.border(b) == second.border(a) or has_either(unchecked, a, b)
@@ -29,7 +30,7 @@ pub fn mend(atlas: Atlas, edit map: TrailMap, look_ahead_limit: Size = max_look_
 
     var disturbed = Set<Border>()
     for border in unchecked {
-      invariant has_only_advanced(old map, map)
+      invariant has_only_advanced(old map, map) and atlas.has_all(map)
       invariant every a, first in map {
         every b, second in map {
           first.border(b) == second.border(a)
@@ -65,7 +66,8 @@ fn mend_border(
   edit disturbed: Set<Border>,
   edit look_aheads: LookAheads,
 ) {
-  claim has_only_advanced(old map, map)
+  proved require atlas.has_all(map)
+  claim has_only_advanced(old map, map) and atlas.has_all(map)
   claim every other in old disturbed { disturbed.has(other) }
   claim every a, first in map {
     every b, second in map {
@@ -127,7 +129,7 @@ fn choose_revision(
   looks_ahead: Bool,
 ) -> Revision {
   require map.has(lagging) and map.has(leading)
-  claim result.edition > map[lagging].edition
+  claim result.edition > map[lagging].edition and atlas.has_revision(lagging, result)
   claim result.border(leading) == map[leading].border(lagging)
 
   crossings = map[leading].border(lagging)

@@ -30,6 +30,13 @@ pub fn plan(atlas: Atlas, request: Request) -> List<Group> {
     }
   }
 
+  // **I get the publisher's borders,** and not just some that join.
+  claim if succeeds {
+    every group in result {
+      every region, move in group { atlas.has_revision(region, move.to) }
+    }
+  }
+
   held = look_up(atlas, request.holdings)
   plan_between(atlas, held, look_up(atlas, wished_editions(atlas, request.wishes)))
 }
@@ -47,6 +54,7 @@ fn wished_editions(atlas: Atlas, wishes: Map<Region, Wish>) -> Map<Region, Editi
 }
 
 fn look_up(atlas: Atlas, editions: Map<Region, Edition>) -> TrailMap {
+  claim if succeeds { atlas.has_all(result) }
   claim if succeeds {
     every region, edition in editions {
       result.get(region) is some(found) and found.edition == edition
@@ -62,7 +70,13 @@ fn look_up(atlas: Atlas, editions: Map<Region, Edition>) -> TrailMap {
 }
 
 fn plan_between(atlas: Atlas, held: TrailMap, wanted: TrailMap) -> List<Group> {
+  proved require atlas.has_all(held) and atlas.has_all(wanted)
   claim succeeds == maps.is_joined(held)
+  claim if succeeds {
+    every group in result {
+      every region, move in group { atlas.has_revision(region, move.to) }
+    }
+  }
 
   // **My trails join,** whichever groups are switched on.
   claim if succeeds {
@@ -105,6 +119,11 @@ fn plan_between(atlas: Atlas, held: TrailMap, wanted: TrailMap) -> List<Group> {
 fn with_wishes(held: TrailMap, wanted: TrailMap) -> Update {
   claim identical(result.held, held)
   claim every region in result.wished { wanted.has(region) }
+  claim every region, next in result.target {
+    (if result.wished.has(region) { wanted.get(region) } else { held.get(region) }) is some(source)
+      and identical(next, source)
+  }
+
   claim every region, revision in held {
     result.target.get(region) is some(next) and next.edition >= revision.edition
   }
