@@ -4,6 +4,8 @@ import server/store
 import ./maps { Borders, Crossing, Edition, Region, Revision, TrailMap }
 import ./refusal { Refusal }
 
+part proofs/atlas
+
 pub const max_regions = 10_000
 
 pub type Atlas {
@@ -28,6 +30,55 @@ pub spec fn Atlas.has_revision(self, region: Region, revision: Revision) -> Bool
 
 pub spec fn Atlas.has_all(self, map: TrailMap) -> Bool {
   every region, revision in map { @has_revision(region, revision) }
+}
+
+// Both revisions were published, and list the same crossings between their regions.
+pub spec fn Atlas.agree(self, a: Region, of_a: Edition, b: Region, of_b: Edition) -> Bool {
+  @borders.row((a, of_a)) is some(first)
+    and @borders.row((b, of_b)) is some(second)
+    and maps.border_in(first, b) == maps.border_in(second, a)
+}
+
+// The region's revision from the edition `revised` was its newest as of `edition`.
+spec fn Atlas.is_current(self, region: Region, revised: Edition, edition: Edition) -> Bool {
+  @has(region, revised) and revised <= edition and every later: Edition {
+    if revised < later <= edition { not @has(region, later) }
+  }
+}
+
+spec fn Atlas.is_joined_as_of(self, edition: Edition) -> Bool {
+  every a: Region {
+    every of_a: Edition {
+      every b: Region {
+        every of_b: Edition {
+          if @is_current(a, of_a, edition) and @is_current(b, of_b, edition) {
+            @agree(a, of_a, b, of_b)
+          }
+        }
+      }
+    }
+  }
+}
+
+// `newest_editions` has each region's newest revision, and none is newer than the atlas.
+pub spec fn Atlas.knows_newest(self) -> Bool {
+  (every region: Region {
+    if @newest_editions.row(region) is some(newest) { @has(region, newest) and newest <= @edition }
+  })
+    and (every region: Region {
+      every edition: Edition {
+        if @has(region, edition) {
+          @newest_editions.row(region) is some(newest) and edition <= newest
+        }
+      }
+    })
+}
+
+// What planning relies on. `State.rules` proves that every change keeps it true.
+pub spec fn Atlas.is_valid(self) -> Bool {
+  @knows_newest() and every edition: Edition {
+    if edition <= @edition { @is_joined_as_of(edition) }
+  }
 }
 
 pub fn Atlas.revision(self, region: Region, edition: Edition) -> Revision? {
@@ -70,21 +121,106 @@ pub fn Atlas.next_fitting(
 
 // Adds the next edition, which revises these regions and leaves the others as they are.
 pub fn Atlas.publish(edit self, edition: Edition, revised: Map<Region, Frozen<Borders>>) {
+  claim if (old self).is_valid() { @is_valid() }
+  claim if succeeds {
+    edition == @edition and @adds_to(old self, revised)
+  } else {
+    identical(self, old self)
+  }
+
+  claim if fails :edition(_) { edition != @edition + 1 }
+  claim if fails :torn(_) { not @would_join(revised) }
+
   if edition != @edition + 1 { fail Refusal.edition(@edition + 1) }
 
-  var next = @newest_map()
-  for region, borders in revised { next[region] = Revision { edition, borders } }
+  next = @next_map(edition, revised)
   if next.size > max_regions { fail Refusal.full }
   if maps.find_tear(next) is some(tear) { fail Refusal.torn(tear) }
 
+  prove @would_join(revised)
+  spec before = self
   @edition = edition
   for region, borders in revised {
+    invariant @edition == edition
+    invariant every other: Region {
+      if revised.has(other) and not _rest.has(other) {
+        @revises(before, other, revised[other])
+      } else {
+        @keeps(before, other)
+      }
+    }
+
     @newest_editions.put(region, edition)
     @borders.insert((region, edition), borders)
   }
+
+  prove @adds_to(before, revised)
+  prove if before.is_valid() { @is_valid() } by { stays_valid(before, self, revised) }
+}
+
+// The atlas is `before` with one more edition, which revises just these regions.
+pub spec fn Atlas.adds_to(self, before: Atlas, revised: Map<Region, Frozen<Borders>>) -> Bool {
+  @edition == before.edition + 1 and every region: Region {
+    if revised.get(region) is some(borders) {
+      @revises(before, region, borders)
+    } else {
+      @keeps(before, region)
+    }
+  }
+}
+
+spec fn Atlas.revises(self, before: Atlas, region: Region, borders: Frozen<Borders>) -> Bool {
+  @newest_editions.row(region) is some(newest) and newest == @edition and every edition: Edition {
+    if edition == newest {
+      not before.has(region, edition)
+        and @borders.row((region, edition)) is some(row)
+        and identical(row, borders)
+    } else {
+      identical(@borders.row((region, edition)), before.borders.row((region, edition)))
+    }
+  }
+}
+
+spec fn Atlas.keeps(self, before: Atlas, region: Region) -> Bool {
+  @newest_editions.row(region) == before.newest_editions.row(region) and every edition: Edition {
+    identical(@borders.row((region, edition)), before.borders.row((region, edition)))
+  }
+}
+
+// The region's borders once `revised` is published, if it has been published by then.
+spec fn Atlas.next_borders(
+  self,
+  revised: Map<Region, Frozen<Borders>>,
+  region: Region,
+) -> Frozen<Borders>? {
+  if revised.get(region) is some(borders) { return borders }
+  @borders.row((region, try @newest_editions.row(region)))
+}
+
+spec fn Atlas.would_join(self, revised: Map<Region, Frozen<Borders>>) -> Bool {
+  every a: Region {
+    every b: Region {
+      if @next_borders(revised, a) is some(first) and @next_borders(revised, b) is some(second) {
+        maps.border_in(first, b) == maps.border_in(second, a)
+      }
+    }
+  }
+}
+
+fn Atlas.next_map(self, edition: Edition, revised: Map<Region, Frozen<Borders>>) -> TrailMap {
+  claim every region: Region {
+    identical(result.get(region)?.borders, @next_borders(revised, region))
+  }
+
+  var next = @newest_map()
+  for region, borders in revised { next[region] = Revision { edition, borders } }
+  next
 }
 
 fn Atlas.newest_map(self) -> TrailMap {
+  claim @has_all(result)
+  claim every region: Region { result.get(region)?.edition == @newest_editions.row(region) }
+
   Map.of(@newest_editions.all().to_list(), ((region, edition)) => {
     (region, @revision(region, edition) else panic("a region's newest revision is stored"))
   })

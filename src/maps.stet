@@ -32,7 +32,13 @@ fn is_name(text: Str) -> Bool {
 }
 
 pub fn Revision.border(self, neighbor: Region) -> read Set<Crossing> {
+  claim identical(result, border_in(@borders, neighbor))
+
   @borders.get(neighbor) else no_crossings
+}
+
+pub spec fn border_in(borders: Frozen<Borders>, neighbor: Region) -> Set<Crossing> {
+  borders.get(neighbor) else no_crossings
 }
 
 // Any two of the map's regions list the same crossings between them. A trail may end at the border

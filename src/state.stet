@@ -27,6 +27,8 @@ pub type State {
 
 pub State is store.Tables
 
+pub proof fn new_state_is_valid() { claim State {}.atlas.is_valid() }
+
 pub const database = saved_state.Database<State>.new()
 
 pub State is saved_state.Stored {
@@ -39,6 +41,10 @@ pub State is saved_state.Stored {
       and after.contents.all_old_rows(before.contents, _ => false)
       and after.piece_lists.all_old_rows(before.piece_lists, _ => false)
     tx.guard_rule("a revision is never changed or removed", revisions_are_fixed)
+
+    if not tx.skips_proof {
+      proved require if before.atlas.is_valid() { after.atlas.is_valid() }
+    }
   }
 }
 
