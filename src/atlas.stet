@@ -81,6 +81,13 @@ pub spec fn Atlas.is_valid(self) -> Bool {
   }
 }
 
+// Every caller has to prove that it gets here only if the atlas isn't valid.
+pub fn Atlas.report_invalid(self) -> never {
+  proved require not @is_valid()
+
+  panic("the atlas is valid after every change")
+}
+
 pub fn Atlas.revision(self, region: Region, edition: Edition) -> Revision? {
   claim (result is not none) == @has(region, edition)
   claim if result is some(found) { found.edition == edition and @has_revision(region, found) }
@@ -111,7 +118,21 @@ pub fn Atlas.next_fitting(
     later.edition > edition and @has_revision(region, later) and later.border(neighbor) == crossings
   }
 
+  claim if result is none {
+    every later: Edition {
+      if later > edition and @borders.row((region, later)) is some(borders) {
+        maps.border_in(borders, neighbor) != crossings
+      }
+    }
+  }
+
   for row in @borders.all().under(region).after((region, edition)) {
+    invariant every later: Edition {
+      if later > edition and @borders.row((region, later)) is some(borders) {
+        maps.border_in(borders, neighbor) != crossings or _rest.rows_left().has((region, later))
+      }
+    }
+
     later = Revision { edition: row.key().1, borders: row.value() }
     if later.border(neighbor) == crossings { return later }
   }
@@ -222,6 +243,6 @@ fn Atlas.newest_map(self) -> TrailMap {
   claim every region: Region { result.get(region)?.edition == @newest_editions.row(region) }
 
   Map.of(@newest_editions.all().to_list(), ((region, edition)) => {
-    (region, @revision(region, edition) else panic("a region's newest revision is stored"))
+    (region, @revision(region, edition) else @report_invalid())
   })
 }

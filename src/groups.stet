@@ -16,6 +16,11 @@ pub data Update { held: TrailMap, target: TrailMap, wished: Set<Region> }
 // For each region, those that it shares a crossing with, even if only they list it.
 type Neighbors = Map<Region, Set<Region>>
 
+spec fn Update.has_targets(self) -> Bool {
+  (every region, _ in @held { @target.has(region) })
+    and (every wish in @wished { @target.has(wish) })
+}
+
 // The group's regions move to the target, and disagree with no held region outside the group.
 pub spec fn Update.is_closed(self, group: Group) -> Bool {
   every region, move in group {
@@ -67,6 +72,7 @@ spec fn is_listed(neighbors: Neighbors, region: Region, neighbor: Region) -> Boo
 
 // A region that no wish forces stays as it's held, even if the target has a later revision of it.
 pub fn Update.split(self) -> List<Group> {
+  proved require @has_targets()
   claim every group in result { @is_closed(group) and is_explained(@held, @wished, group) }
   claim every wish in @wished {
     any group in result { group.has(wish) }
@@ -122,12 +128,13 @@ spec fn keeps_all(before: Neighbors, after: Neighbors) -> Bool {
 // Searches breadth first, so each region is explained by its shortest chain from the wish.
 fn Update.gather(self, neighbors: Neighbors, wish: Region) -> Group {
   proved require has_borders_of(neighbors, @held) and has_borders_of(neighbors, @target)
-  proved require @wished.has(wish)
+  proved require @has_targets() and @wished.has(wish)
   claim result.has(wish) and @is_closed(result) and is_explained(@held, @wished, result)
 
   var group: Group = Map(), visited: Size = 0
   group[wish] = Move { to: @target[wish], reason: :wished }
   while visited < group.size {
+    decreases Size.max_items() - visited
     invariant every at in 0..visited { @fits_outside(group, group.key_at(at)) }
 
     @visit(neighbors, edit group, visited)
@@ -140,6 +147,7 @@ fn Update.gather(self, neighbors: Neighbors, wish: Region) -> Group {
 // Adds the neighbors that have to be switched on together with the group's region at `at`.
 fn Update.visit(self, neighbors: Neighbors, edit group: Group, at: Size) {
   require at < group.size
+  proved require @has_targets()
   proved require has_borders_of(neighbors, @held) and has_borders_of(neighbors, @target)
   proved require is_explained(@held, @wished, group)
   proved require every region, move in group { @goes_to_target(region, move) }

@@ -1,6 +1,6 @@
 // Chooses editions that join. Wherever two neighbors disagree, the older one moves forward, which
 // may upset its other borders in turn.
-import ./atlas { Atlas }
+import ./atlas { Atlas, can_catch_up }
 import ./maps { Region, Revision, TrailMap }
 
 // A region and one of its neighbors.
@@ -21,6 +21,7 @@ pub fn mend(atlas: Atlas, edit map: TrailMap, look_ahead_limit: Size = max_look_
 
   var unchecked = all_borders(map), look_aheads = LookAheads { limit: look_ahead_limit }
   while not unchecked.is_empty() {
+    decreases (room_to_advance(map), unchecked.size)
     invariant has_only_advanced(old map, map) and atlas.has_all(map)
     invariant every a, first in map {
       every b, second in map {
@@ -29,7 +30,10 @@ pub fn mend(atlas: Atlas, edit map: TrailMap, look_ahead_limit: Size = max_look_
     }
 
     var disturbed = Set<Border>()
+    spec room = room_to_advance(map)
     for border in unchecked {
+      invariant room_to_advance(map) < room
+        or (room_to_advance(map) == room and disturbed.is_empty())
       invariant has_only_advanced(old map, map) and atlas.has_all(map)
       invariant every a, first in map {
         every b, second in map {
@@ -54,6 +58,12 @@ pub spec fn has_only_advanced(before: TrailMap, after: TrailMap) -> Bool {
   }) and (every region, _ in after { before.has(region) })
 }
 
+spec fn room_to_advance(map: TrailMap) -> Int {
+  claim result >= 0
+
+  map.entry_list().sum(entry => Int.max_value() - entry.value.edition)
+}
+
 spec fn has_either(borders: Set<Border>, a: Region, b: Region) -> Bool {
   borders.has((a, b)) or borders.has((b, a))
 }
@@ -68,6 +78,8 @@ fn mend_border(
 ) {
   proved require atlas.has_all(map)
   claim has_only_advanced(old map, map) and atlas.has_all(map)
+  claim room_to_advance(map) < room_to_advance(old map)
+    or (identical(map, old map) and identical(disturbed, old disturbed))
   claim every other in old disturbed { disturbed.has(other) }
   claim every a, first in map {
     every b, second in map {
@@ -129,12 +141,22 @@ fn choose_revision(
   looks_ahead: Bool,
 ) -> Revision {
   require map.has(lagging) and map.has(leading)
+  proved require atlas.has_all(map) and map[lagging].edition <= map[leading].edition
+  proved require map[lagging].border(leading) != map[leading].border(lagging)
   claim result.edition > map[lagging].edition and atlas.has_revision(lagging, result)
   claim result.border(leading) == map[leading].border(lagging)
 
   crossings = map[leading].border(lagging)
-  oldest = atlas.next_fitting(lagging, map[lagging].edition, leading, crossings)
-    else panic("the atlas was joined as of the leading region's edition")
+  oldest = atlas.next_fitting(lagging, map[lagging].edition, leading, crossings) else {
+    prove not atlas.is_valid() by {
+      if atlas.is_valid() {
+        can_catch_up(atlas, lagging, map[lagging].edition, leading, map[leading].edition)
+      }
+    }
+
+    atlas.report_invalid()
+  }
+
   if not looks_ahead { return oldest }
 
   var best = oldest, fewest = count_torn_borders(map, lagging, oldest)
@@ -149,6 +171,8 @@ fn choose_revision(
 
 // Of the borders that the region has now or would have at `later`.
 fn count_torn_borders(map: TrailMap, region: Region, later: Revision) -> Size {
+  require map.has(region)
+
   var borders = Set<Border>()
   add_borders(edit borders, region, map[region])
   add_borders(edit borders, region, later)

@@ -1,4 +1,5 @@
 // Plans an update from a device's holdings and wishes.
+import server/store
 import ./atlas { Atlas }
 import ./groups { Group, Update }
 import ./maps { Edition, Region, TrailMap }
@@ -23,6 +24,14 @@ pub fn Request.pieces_received(self, region: Region, edition: Edition) -> Size {
 }
 
 pub fn plan(atlas: Atlas, request: Request) -> List<Group> {
+  claim never panics except [
+    Atlas.report_invalid,
+    store.panic_too_many_rows,
+    store.panic_key_has_wrong_type,
+    store.panic_missing_row,
+  ]
+  claim terminates
+
   // **I never go back,** from the editions that the device itself named.
   claim if succeeds {
     every group in result {

@@ -1,4 +1,4 @@
-// Why publishing keeps the atlas valid.
+// Why publishing keeps the atlas valid, and what planning gets from that.
 part of atlas
 
 proof fn stays_valid(before: Atlas, after: Atlas, revised: Map<Region, Frozen<Borders>>) {
@@ -47,4 +47,29 @@ proof fn newest_edition_joins(before: Atlas, after: Atlas, revised: Map<Region, 
       }
     }
   }
+}
+
+// The region's newest edition as of `edition`, given one that it had by then.
+spec fn Atlas.current_edition(self, region: Region, since: Edition, edition: Edition) -> Edition {
+  require @has(region, since) and since <= edition
+  claim since <= result and @is_current(region, result, edition)
+  decreases edition
+
+  if @has(region, edition) { edition } else { @current_edition(region, since, edition - 1) }
+}
+
+// A region can always catch up with a neighbor that's at least as new.
+pub proof fn can_catch_up(
+  atlas: Atlas,
+  lagging: Region,
+  from: Edition,
+  leading: Region,
+  to: Edition,
+) {
+  require atlas.is_valid() and atlas.has(lagging, from) and atlas.has(leading, to) and from <= to
+  claim any later: Edition { from <= later and atlas.agree(lagging, later, leading, to) }
+
+  spec current = atlas.current_edition(lagging, from, to)
+  prove atlas.is_joined_as_of(to) and atlas.is_current(leading, to, to)
+  prove atlas.agree(lagging, current, leading, to)
 }
