@@ -16,15 +16,34 @@ pub data Update { held: TrailMap, target: TrailMap, wished: Set<Region> }
 // For each region, those that it shares a crossing with, even if only they list it.
 type Neighbors = Map<Region, Set<Region>>
 
-spec fn Update.has_targets(self) -> Bool {
-  (every region, _ in @held { @target.has(region) })
-    and (every wish in @wished { @target.has(wish) })
+// Both ends are joined, and the target has just the regions that are held or wished for.
+spec fn Update.is_well_formed(self) -> Bool {
+  maps.is_joined(@held) and maps.is_joined(@target) and every region: Region {
+    @target.has(region) == (@held.has(region) or @wished.has(region))
+  }
 }
 
-// The group's regions move to the target, and disagree with no held region outside the group.
+// The group's regions move to the target, and are tied to no region outside the group.
 pub spec fn Update.is_closed(self, group: Group) -> Bool {
   every region, move in group {
     @goes_to_target(region, move) and @fits_outside(group, region)
+  }
+}
+
+pub spec fn are_disjoint(groups: [Group]) -> Bool {
+  every at in 0..groups.size {
+    every earlier in 0..at {
+      every region, _ in groups[at] { not groups[earlier].has(region) }
+    }
+  }
+}
+
+// The group has no region in common with any closed group that lacks its wish.
+spec fn Update.keeps_apart(self, group: Group, wish: Region) -> Bool {
+  every other: Group {
+    if @is_closed(other) and not other.has(wish) {
+      every region, _ in group { not other.has(region) }
+    }
   }
 }
 
@@ -33,8 +52,10 @@ spec fn Update.goes_to_target(self, region: Region, move: Move) -> Bool {
 }
 
 spec fn Update.fits_outside(self, group: Group, region: Region) -> Bool {
-  every neighbor, _ in @held { group.has(neighbor) or not @forces(region, neighbor) }
+  every neighbor, _ in @target { group.has(neighbor) or not @are_tied(region, neighbor) }
 }
+
+spec fn Update.are_tied(self, a: Region, b: Region) -> Bool { @forces(a, b) or @forces(b, a) }
 
 spec fn Update.forces(self, region: Region, neighbor: Region) -> Bool {
   @target.get(region) is some(moved)
@@ -72,8 +93,9 @@ spec fn is_listed(neighbors: Neighbors, region: Region, neighbor: Region) -> Boo
 
 // A region that no wish forces stays as it's held, even if the target has a later revision of it.
 pub fn Update.split(self) -> List<Group> {
-  proved require @has_targets()
+  proved require @is_well_formed()
   claim every group in result { @is_closed(group) and is_explained(@held, @wished, group) }
+  claim are_disjoint(result)
   claim every wish in @wished {
     any group in result { group.has(wish) }
   }
@@ -88,10 +110,21 @@ pub fn Update.split(self) -> List<Group> {
       any group in groups { group.has(region) }
     }
 
+    invariant every group in groups {
+      every region, _ in group { grouped.has(region) }
+    }
+
+    invariant are_disjoint(groups) and every group in groups { @is_closed(group) }
     invariant every region in @wished { _rest.has(region) or grouped.has(region) }
 
     if grouped.has(wish) { continue }
     group = @gather(neighbors, wish)
+    prove every other in groups {
+      every region, _ in group { not other.has(region) }
+    } by {
+      prove @is_closed(other) and not other.has(wish)
+    }
+
     grouped.extend(group.keys())
     groups.push(group)
   }
@@ -128,14 +161,16 @@ spec fn keeps_all(before: Neighbors, after: Neighbors) -> Bool {
 // Searches breadth first, so each region is explained by its shortest chain from the wish.
 fn Update.gather(self, neighbors: Neighbors, wish: Region) -> Group {
   proved require has_borders_of(neighbors, @held) and has_borders_of(neighbors, @target)
-  proved require @has_targets() and @wished.has(wish)
+  proved require @is_well_formed() and @wished.has(wish)
   claim result.has(wish) and @is_closed(result) and is_explained(@held, @wished, result)
+  claim @keeps_apart(result, wish)
 
   var group: Group = Map(), visited: Size = 0
   group[wish] = Move { to: @target[wish], reason: :wished }
   while visited < group.size {
     decreases Size.max_items() - visited
     invariant every at in 0..visited { @fits_outside(group, group.key_at(at)) }
+    invariant @keeps_apart(group, wish)
 
     @visit(neighbors, edit group, visited)
     visited += 1
@@ -147,12 +182,16 @@ fn Update.gather(self, neighbors: Neighbors, wish: Region) -> Group {
 // Adds the neighbors that have to be switched on together with the group's region at `at`.
 fn Update.visit(self, neighbors: Neighbors, edit group: Group, at: Size) {
   require at < group.size
-  proved require @has_targets()
+  proved require @is_well_formed()
   proved require has_borders_of(neighbors, @held) and has_borders_of(neighbors, @target)
   proved require is_explained(@held, @wished, group)
   proved require every region, move in group { @goes_to_target(region, move) }
   claim has_grown(old group, group) and @fits_outside(group, group.key_at(at))
   claim is_explained(@held, @wished, group)
+  claim every member, _ in group {
+    (old group).has(member) or @are_tied(group.key_at(at), member)
+  }
+
   claim every region, move in group { @goes_to_target(region, move) }
 
   region = copy group.key_at(at)
@@ -160,8 +199,9 @@ fn Update.visit(self, neighbors: Neighbors, edit group: Group, at: Size) {
   for neighbor in nearby {
     invariant has_grown(old group, group) and is_explained(@held, @wished, group)
     invariant every member, move in group { @goes_to_target(member, move) }
-    invariant every other, _ in @held {
-      _rest.has(other) or group.has(other) or not @forces(region, other)
+    invariant every member, _ in group { (old group).has(member) or @are_tied(region, member) }
+    invariant every other, _ in @target {
+      _rest.has(other) or group.has(other) or not @are_tied(region, other)
     }
 
     if group.has(neighbor) { continue }
@@ -178,7 +218,11 @@ spec fn has_grown(before: Group, after: Group) -> Bool {
 
 // Says why `neighbor` has to be switched on together with `region`, if it does.
 fn Update.reason_to_join(self, region: Region, neighbor: Region) -> Reason? {
+  proved require @is_well_formed()
+  claim (result is not none) == @are_tied(region, neighbor)
+
   if not @wished.has(neighbor) {
+    proof held_regions_force_each_other(self, neighbor, region)
     return :forced(region, try @forcing_crossing(region, neighbor))
   }
 
@@ -186,6 +230,17 @@ fn Update.reason_to_join(self, region: Region, neighbor: Region) -> Reason? {
   is_tied = @forcing_crossing(region, neighbor) is not none
     or @forcing_crossing(neighbor, region) is not none
   if is_tied { :wished } else { none }
+}
+
+proof fn held_regions_force_each_other(update: Update, a: Region, b: Region) {
+  require update.is_well_formed() and not update.wished.has(a)
+  claim if update.forces(a, b) { update.forces(b, a) }
+
+  if update.forces(a, b) {
+    prove update.held.has(a) and update.target.has(b)
+    prove update.held[a].border(b) == update.held[b].border(a)
+    prove update.target[a].border(b) == update.target[b].border(a)
+  }
 }
 
 // Returns a crossing that would be mismatched if `region` moved and `neighbor` stayed as it's held.

@@ -32,10 +32,12 @@ pub fn plan(atlas: Atlas, request: Request) -> List<Group> {
   ]
   claim terminates
 
-  // **I never go back,** from the editions that the device itself named.
+  // **I never go back,** from the editions that the device itself named. Nor am I sent one that I
+  // have, or the same region twice.
+  claim if succeeds { groups.are_disjoint(result) }
   claim if succeeds {
     every group in result {
-      every region, move in group { move.to.edition >= (request.holdings.get(region) else 0) }
+      every region, move in group { move.to.edition > (request.holdings.get(region) else 0) }
     }
   }
 
@@ -102,9 +104,10 @@ fn plan_between(atlas: Atlas, held: TrailMap, wanted: TrailMap) -> List<Group> {
   }
 
   // **I never go back.**
+  claim if succeeds { groups.are_disjoint(result) }
   claim if succeeds {
     every group in result {
-      every region, move in group { move.to.edition >= (held.get(region)?.edition else 0) }
+      every region, move in group { move.to.edition > (held.get(region)?.edition else 0) }
     }
   }
 
@@ -127,7 +130,10 @@ fn plan_between(atlas: Atlas, held: TrailMap, wanted: TrailMap) -> List<Group> {
 // Returns an update whose target is what's held, with the wishes that aren't met yet laid over it.
 fn with_wishes(held: TrailMap, wanted: TrailMap) -> Update {
   claim identical(result.held, held)
-  claim every region in result.wished { wanted.has(region) }
+  claim every region in result.wished {
+    wanted.get(region) is some(wish) and wish.edition > (held.get(region)?.edition else 0)
+  }
+
   claim every region, next in result.target {
     (if result.wished.has(region) { wanted.get(region) } else { held.get(region) }) is some(source)
       and identical(next, source)
