@@ -1,7 +1,7 @@
 // The borders of every revision that has been published. The atlas is joined as of each edition, so
 // a region that lags behind its neighbor always has a later revision that fits.
 import server/store
-import ./maps { Borders, Crossing, Edition, Region, Revision, TrailMap }
+import ./maps { Borders, Crossing, Edition, Editions, Region, Revision, TrailMap }
 import ./refusal { Refusal }
 
 part proofs/atlas
@@ -37,6 +37,24 @@ pub spec fn Atlas.agree(self, a: Region, of_a: Edition, b: Region, of_b: Edition
   @borders.row((a, of_a)) is some(first)
     and @borders.row((b, of_b)) is some(second)
     and maps.border_in(first, b) == maps.border_in(second, a)
+}
+
+pub spec fn Atlas.joins(self, editions: Editions) -> Bool {
+  every a, of_a in editions {
+    every b, of_b in editions { @agree(a, of_a, b, of_b) }
+  }
+}
+
+// That edition of the region has this crossing into `neighbor`.
+pub spec fn Atlas.lists(
+  self,
+  region: Region,
+  edition: Edition,
+  neighbor: Region,
+  crossing: Crossing,
+) -> Bool {
+  @borders.row((region, edition)) is some(borders)
+    and maps.border_in(borders, neighbor).has(crossing)
 }
 
 // The region's revision from the edition `revised` was its newest as of `edition`.

@@ -17,7 +17,7 @@ pub data Update { held: TrailMap, target: TrailMap, wished: Set<Region> }
 type Neighbors = Map<Region, Set<Region>>
 
 // Both ends are joined, and the target has just the regions that are held or wished for.
-spec fn Update.is_well_formed(self) -> Bool {
+pub spec fn Update.is_well_formed(self) -> Bool {
   maps.is_joined(@held) and maps.is_joined(@target) and every region: Region {
     @target.has(region) == (@held.has(region) or @wished.has(region))
   }

@@ -22,6 +22,9 @@ pub data Revision { edition: Edition, borders: Frozen<Borders> }
 // Some regions, with one revision of each, as a device holds them.
 pub type TrailMap = Map<Region, Revision>
 
+// The same, as a request names them.
+pub type Editions = Map<Region, Edition>
+
 // A trail that leaves `region` at `crossing`, and doesn't go on in `neighbor`.
 pub data Tear { region: Region, neighbor: Region, crossing: Crossing }
 
