@@ -197,6 +197,12 @@ pub fn Atlas.publish(edit self, edition: Edition, revised: Map<Region, Frozen<Bo
   prove if before.is_valid() { @is_valid() } by { stays_valid(before, self, revised) }
 }
 
+// Whether every revision that was touched since `before` is of an edition that's new since then.
+pub fn Atlas.only_adds_to(self, before: Atlas) -> Bool {
+  @edition >= before.edition
+    and @borders.all_changes(before.borders, ((_, edition), _, _) => edition > before.edition)
+}
+
 // The atlas is `before` with one more edition, which revises just these regions.
 pub spec fn Atlas.adds_to(self, before: Atlas, revised: Map<Region, Frozen<Borders>>) -> Bool {
   @edition == before.edition + 1 and every region: Region {
@@ -205,6 +211,14 @@ pub spec fn Atlas.adds_to(self, before: Atlas, revised: Map<Region, Frozen<Borde
     } else {
       @keeps(before, region)
     }
+  }
+}
+
+// The atlas has the next edition after those of `before`, and is otherwise the same.
+pub spec fn Atlas.follows(self, before: Atlas) -> Bool {
+  @edition == before.edition + 1 and every key: (Region, Edition) {
+    identical(@borders.row(key), before.borders.row(key))
+      or (key.1 == @edition and before.borders.row(key) is none)
   }
 }
 

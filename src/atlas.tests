@@ -1,5 +1,5 @@
 import ./maps { Tear }
-import ./samples { crossing_at, publish, revision_of }
+import ./samples { borders_of, crossing_at, publish, revision_of }
 
 fn two_neighbors() -> Atlas {
   var atlas = Atlas()
@@ -46,4 +46,20 @@ test "the atlas has room for 10,000 regions, which can still be revised" {
   )
   expect publish(edit atlas, [("another", [])]) fails :full
   publish(edit atlas, [("r7", [])])
+}
+
+fn is_only_added(make_edit: fn(edit Atlas) fails Refusal) -> Bool {
+  before = two_neighbors()
+  var after = copy before
+  make_edit(edit after)
+  after.only_adds_to(before)
+}
+
+test "an edition can be added, but an earlier one can't be changed, extended or taken back" {
+  no_borders = Frozen.of(borders_of([]))
+  expect is_only_added(atlas => publish(edit atlas, [("north", [])]))
+  expect not is_only_added(atlas => atlas.borders.put(("west", 1), no_borders))
+  expect not is_only_added(atlas => atlas.borders.put(("north", 1), no_borders))
+  expect not is_only_added(atlas => atlas.borders.remove(("west", 1)))
+  expect not is_only_added(atlas => { atlas.edition = 0 })
 }

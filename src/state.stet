@@ -27,7 +27,35 @@ pub type State {
 
 pub State is store.Tables
 
-pub proof fn new_state_is_valid() { claim State {}.atlas.is_valid() }
+// Whatever a plan may name can be sent.
+spec fn State.is_valid(self) -> Bool {
+  @atlas.is_valid() and @has_sound_pieces() and every region: Region {
+    every edition: Edition {
+      if @atlas.has(region, edition) { @has_data_of(region, edition) }
+    }
+  }
+}
+
+// Each piece is stored under its own checksum, and with its own size.
+spec fn State.has_sound_pieces(self) -> Bool {
+  every checksum: Checksum {
+    match @pieces.row(checksum) {
+      some(bytes) => sha256.sha256(bytes) == checksum
+        and @piece_sizes.row(checksum) is some(size)
+        and size == bytes.size
+      none => @piece_sizes.row(checksum) is none
+    }
+  }
+}
+
+spec fn State.has_data_of(self, region: Region, edition: Edition) -> Bool {
+  @contents.row((region, edition)) is some(contents)
+    and @piece_lists.row((region, edition)) is some(checksums)
+    and contents.piece_count == checksums.size
+    and every checksum in checksums { @piece_sizes.row(checksum) is not none }
+}
+
+pub proof fn new_state_is_valid() { claim State {}.is_valid() }
 
 pub const database = saved_state.Database<State>.new()
 
@@ -35,15 +63,22 @@ pub State is saved_state.Stored {
   // This runs after every change, and nothing is saved if a rule is broken.
   fn rules(before: State, after: State, edit tx: saved_state.Tx) {
     pieces_are_fixed = after.pieces.all_old_rows(before.pieces, _ => false)
-    tx.guard_rule("a piece is never changed or removed", pieces_are_fixed)
+      and after.piece_sizes.all_old_rows(before.piece_sizes, _ => false)
+    keeps_pieces = tx.keeps_rule("a piece is never changed or removed", pieces_are_fixed)
+    proved require keeps_pieces
 
     revisions_are_fixed = after.atlas.borders.all_old_rows(before.atlas.borders, _ => false)
       and after.contents.all_old_rows(before.contents, _ => false)
       and after.piece_lists.all_old_rows(before.piece_lists, _ => false)
-    tx.guard_rule("a revision is never changed or removed", revisions_are_fixed)
+    keeps_revisions = tx.keeps_rule("a revision is never changed or removed", revisions_are_fixed)
+    proved require keeps_revisions
+
+    editions_are_closed = after.atlas.only_adds_to(before.atlas)
+    keeps_editions = tx.keeps_rule("an edition never changes afterward", editions_are_closed)
+    proved require keeps_editions
 
     if not tx.skips_proof {
-      proved require if before.atlas.is_valid() { after.atlas.is_valid() }
+      proved require if before.is_valid() { after.is_valid() }
     }
   }
 }
@@ -57,16 +92,69 @@ pub fn State.add_piece(edit self, piece: Piece) {
 
 // A publisher who got no reply may send an edition again, which succeeds and changes nothing.
 pub fn State.publish(edit self, edition: Edition, drafts: Map<Region, Draft>) {
+  claim if succeeds and (old self).is_valid() { @is_valid() }
+  claim if succeeds { @has_pieces_of(old self) and @keeps_data_of(old self) }
+  claim if succeeds { identical(@atlas, old @atlas) or @atlas.follows(old @atlas) }
+  claim if succeeds {
+    every region, draft in drafts { @stores(region, edition, draft) }
+  }
+
   if drafts.all((region, draft) => @has_published(region, edition, draft)) { return }
+
+  revised = borders_of_drafts(drafts)
+  @atlas.publish(edition, revised)
+  @add_data(edition, drafts)
+}
+
+fn borders_of_drafts(drafts: Map<Region, Draft>) -> Map<Region, Frozen<Borders>> {
+  claim every region, _ in result { drafts.has(region) }
+  claim every region, draft in drafts {
+    result.get(region) is some(borders) and borders.value == draft.borders
+  }
 
   var revised = Map<Region, Frozen<Borders>>()
   for region, draft in drafts { revised[region] = Frozen.of(draft.borders) }
-  @atlas.publish(edition, revised)
+  revised
+}
+
+fn State.add_data(edit self, edition: Edition, drafts: Map<Region, Draft>) {
+  claim identical(@atlas, old @atlas) and @has_pieces_of(old self) and @keeps_data_of(old self)
+  claim if succeeds {
+    every region, draft in drafts {
+      @has_data_of(region, edition) and @piece_lists.row((region, edition)) == some(draft.pieces)
+    }
+  }
 
   for region, draft in drafts {
+    invariant identical(@atlas, old @atlas)
+      and @has_pieces_of(old self)
+      and @keeps_data_of(old self)
+    invariant every done, sent in drafts {
+      _rest.has(done)
+        or (@has_data_of(done, edition) and @piece_lists.row((done, edition)) == some(sent.pieces))
+    }
+
     @contents.insert((region, edition), @add_up(draft.pieces))
     @piece_lists.insert((region, edition), draft.pieces)
   }
+}
+
+spec fn State.has_pieces_of(self, before: State) -> Bool {
+  identical(@pieces, before.pieces) and identical(@piece_sizes, before.piece_sizes)
+}
+
+spec fn State.keeps_data_of(self, before: State) -> Bool {
+  every key: (Region, Edition) {
+    (before.contents.row(key) is none or identical(@contents.row(key), before.contents.row(key)))
+      and (before.piece_lists.row(key) is none
+        or identical(@piece_lists.row(key), before.piece_lists.row(key)))
+  }
+}
+
+spec fn State.stores(self, region: Region, edition: Edition, draft: Draft) -> Bool {
+  @atlas.borders.row((region, edition)) is some(borders)
+    and borders.value == draft.borders
+    and @piece_lists.row((region, edition)) == some(draft.pieces)
 }
 
 pub fn State.contents_of(self, region: Region, edition: Edition) -> Contents {
@@ -79,6 +167,8 @@ pub fn State.pieces_of(self, region: Region, edition: Edition) -> List<Checksum>
 
 // The checksum is of a published revision's piece.
 pub fn State.piece(self, checksum: Checksum) -> Piece {
+  claim if succeeds { result.checksum == checksum }
+
   bytes = @pieces.get(checksum) else panic("a revision's pieces were stored before it")
   Piece.checked(checksum, bytes)
     else fail error.new(500, "a stored piece doesn't match its checksum")
@@ -91,6 +181,9 @@ fn State.has_published(self, region: Region, edition: Edition, draft: Draft) -> 
 }
 
 fn State.add_up(self, checksums: [Checksum]) -> Contents {
+  claim succeeds == every checksum in checksums { @piece_sizes.row(checksum) is not none }
+  claim if succeeds { result.piece_count == checksums.size }
+
   var size: Size = 0, hash = sha256.Sha256()
   for checksum in checksums {
     size += @piece_sizes.get(checksum) else fail Refusal.missing(checksum)

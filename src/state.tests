@@ -53,6 +53,8 @@ fn is_allowed(make_edit: fn(edit State)) -> Bool {
 test "what's published can be added to, but not changed or removed" {
   expect is_allowed(state => state.add_piece(piece_of("hut")))
   expect not is_allowed(state => state.pieces.put(piece_of("summit").checksum, [0]))
+  expect not is_allowed(state => state.piece_sizes.put(piece_of("summit").checksum, 1))
+  expect not is_allowed(state => { state.atlas = Atlas() })
   expect not is_allowed(state => state.piece_lists.put(("ridge", 1), []))
   expect not is_allowed(state => state.contents.remove(("ridge", 1)))
 }
