@@ -6,6 +6,7 @@ import server/auth_throttle
 import server/config
 import server/listener { Connection }
 import server/rules
+import server/saved_state
 import server/slots
 import server/store
 import ./groups { Group }
@@ -37,9 +38,20 @@ pub const options: listener.Options = listener.Options {
 // Shows that this connection has given a publisher's token.
 check Publisher { name: Text }
 
+spec fn has_given_token() -> Bool { auth_throttle.verify_token_text returned :valid(_) }
+
 pub fn handle_connection(edit connection: Connection, publishers: config.Tokens) {
+  // A connection changes nothing until it has given a valid token, whatever commands are added.
+  claim before saved_state.Database.change(_, _, _) { has_given_token() }
+  claim never uses saved_state.Store except [
+    saved_state.Database.change,
+    saved_state.Database.state,
+  ]
+
   var publisher: Publisher? = none
   loop {
+    invariant publisher is none or has_given_token()
+
     connection.mark_idle()  // A shutdown doesn't wait for a connection that is between requests.
     answer_request(edit connection, publishers, edit publisher) catch e {
       match e {
