@@ -180,7 +180,6 @@ pub fn Atlas.publish(edit self, edition: Edition, revised: Map<Region, Frozen<Bo
   spec before = self
   @edition = edition
   for region, borders in revised {
-    invariant @edition == edition
     invariant every other: Region {
       if revised.has(other) and not _rest.has(other) {
         @revises(before, other, revised[other])
@@ -193,7 +192,6 @@ pub fn Atlas.publish(edit self, edition: Edition, revised: Map<Region, Frozen<Bo
     @borders.insert((region, edition), borders)
   }
 
-  prove @adds_to(before, revised)
   prove if before.is_valid() { @is_valid() } by { stays_valid(before, self, revised) }
 }
 

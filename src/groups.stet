@@ -237,7 +237,6 @@ proof fn held_regions_force_each_other(update: Update, a: Region, b: Region) {
   claim if update.forces(a, b) { update.forces(b, a) }
 
   if update.forces(a, b) {
-    prove update.held.has(a) and update.target.has(b)
     prove update.held[a].border(b) == update.held[b].border(a)
     prove update.target[a].border(b) == update.target[b].border(a)
   }

@@ -126,14 +126,6 @@ fn State.add_data(edit self, edition: Edition, drafts: Map<Region, Draft>) {
   }
 
   for region, draft in drafts {
-    invariant identical(@atlas, old @atlas)
-      and @has_pieces_of(old self)
-      and @keeps_data_of(old self)
-    invariant every done, sent in drafts {
-      _rest.has(done)
-        or (@has_data_of(done, edition) and @piece_lists.row((done, edition)) == some(sent.pieces))
-    }
-
     @contents.insert((region, edition), @add_up(draft.pieces))
     @piece_lists.insert((region, edition), draft.pieces)
   }

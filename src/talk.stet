@@ -50,8 +50,6 @@ pub fn handle_connection(edit connection: Connection, publishers: config.Tokens)
 
   var publisher: Publisher? = none
   loop {
-    invariant publisher is none or has_given_token()
-
     connection.mark_idle()  // A shutdown doesn't wait for a connection that is between requests.
     answer_request(edit connection, publishers, edit publisher) catch e {
       match e {

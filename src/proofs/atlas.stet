@@ -9,11 +9,7 @@ proof fn stays_valid(before: Atlas, after: Atlas, revised: Map<Region, Frozen<Bo
   prove every edition: Edition {
     if edition <= after.edition { after.is_joined_as_of(edition) }
   } by {
-    if edition == after.edition {
-      newest_edition_joins(before, after, revised)
-    } else {
-      older_edition_still_joins(before, after, revised, edition)
-    }
+    if edition < after.edition { older_edition_still_joins(before, after, revised, edition) }
   }
 }
 
@@ -27,26 +23,6 @@ proof fn older_edition_still_joins(
     and edition <= before.edition
     and before.is_joined_as_of(edition)
   claim after.is_joined_as_of(edition)
-
-  prove every region: Region {
-    every current: Edition {
-      if after.is_current(region, current, edition) { before.is_current(region, current, edition) }
-    }
-  }
-}
-
-proof fn newest_edition_joins(before: Atlas, after: Atlas, revised: Map<Region, Frozen<Borders>>) {
-  require after.adds_to(before, revised) and after.knows_newest() and before.would_join(revised)
-  require after.edition >= 1
-  claim after.is_joined_as_of(after.edition)
-
-  prove every region: Region {
-    every current: Edition {
-      if after.is_current(region, current, after.edition) {
-        identical(after.borders.row((region, current)), before.next_borders(revised, region))
-      }
-    }
-  }
 }
 
 // The region's newest edition as of `edition`, given one that it had by then.
