@@ -26,4 +26,5 @@ SPEC.md is a brief, so these were decided here. The owner may want another answe
 - A GOT for an edition that isn't in the plan is ignored. In an UPDATE, one that counts more pieces than the planned edition has is `ERR bad`.
 - A request may name a region only once in each kind of line. A PUBLISH needs at least one region, but a region may have no pieces.
 - A PUBLISH of an existing edition is `OK` if that edition has each of its regions exactly as sent, and otherwise `ERR edition`.
+- A large request waits for memory for up to a minute before it's told `ERR busy`, and doesn't wait at all if the client has closed its sending side.
 - Nothing is ever removed, not even a piece that no edition lists.

@@ -92,20 +92,33 @@ Each of these is answered by `OK`. A PUT or a PUBLISH is on disk by then, and is
 The limits are 10,000 regions, 1,000 crossings and 65,536 pieces in a revision, 64 KiB in a piece, 512 bytes in a line, and 250,000 lines between a command and its END. A request has two minutes to arrive, and a client that's silent or stops reading for a minute is dropped.
 
 ## How sure it is
-**Proved,** of every plan that's made from the revisions that a request names:
+**Proved of every plan,** from the parsed request to the list of groups, with each border as it was published (`plan` in src/planning.stet):
 - Whichever of its groups are switched on, any two regions on the device list the same crossings between them.
-- Each region that wasn't wished for names a crossing on which its held edition disagrees with the new edition of an earlier region in its group.
-- No region moves to an older edition.
-- Each wish is met by the plan, or was met already. Holdings are refused as torn exactly when they are.
+- Each region either has a wish that wasn't met yet, or names a crossing on which its held edition disagrees with the new edition of an earlier region in its group.
+- Each move is to a published revision that's strictly later than the held one, and no region is in two groups.
+- Each wish is met by the plan, or was met already. A wish for the newest edition is met only by the newest.
+- A plan is made exactly when the holdings are published and joined, and each wish is for something that's published.
+- Planning ends, and doesn't panic unless the store's own tables are damaged. That says nothing of its time or memory.
 
-It's also proved that a `Piece`, which is what the server stores and sends, matches its checksum. Looking up the named revisions, reading requests and writing replies are only tested.
+**Proved of every change to the saved data** (`State.rules` in src/state.stet):
+- The atlas stays joined as of each of its editions, and knows each region's newest. The proofs above rely on this.
+- No piece or revision is changed or removed, and no revision is added to an earlier edition. These are also checked as each change runs.
+- Each stored piece matches its checksum, and each revision's pieces are all stored.
 
-**Checked on every call:** an edition joins up before it's published, a piece matches its checksum before it's stored and before it's sent, and no change alters or removes a published revision or piece.
+It's also proved that a PUBLISH which succeeds leaves the atlas with the borders and the lists of pieces that were parsed from it, that an edition is refused as torn only if it is, and that a connection changes nothing until the library has accepted its token.
+
+The proofs take the store's and the token library's word for what they do. They suppose that the data was saved by this program and reads back unchanged, and nothing checks the atlas again at startup.
+
+**Checked on every call:** a piece that's read from disk matches its checksum before it's sent. It's proved that a `Piece` can't be made otherwise.
 
 **Only tested:**
-- Planning always finishes with a plan if the holdings are joined, no region is in two groups, and no group could be split. If no border has ever gone back to crossings that it had before, no other plan moves fewer regions or moves any less far. These are compared with an exhaustive search on random histories.
-- Resuming sends just the missing pieces, and only a publisher can write.
-- An edition survives crashes and disk faults whole or not at all, and clients that act at once don't disturb each other.
+- Reading requests and writing replies, including a MOVE's size and checksum, the crossing that `ERR torn` names, and that the pieces sent are the planned revision's.
+- No group could be split. If no border has ever gone back to crossings that it had before, no other plan moves fewer regions or moves any less far. These are compared with an exhaustive search on random histories, in which a region may be published late or never.
+- Resuming sends just the missing pieces.
+- A valid edition is accepted, and survives crashes and disk faults whole or not at all. Clients that act at once don't disturb each other.
+- What a stranger is told doesn't depend on the publishers' tokens or names, and a token isn't logged or saved. Timing isn't tested.
+- A plan's work grows only in step with the histories of the regions that it names. It's written to read each of their revisions at most nine times as it chooses editions, and test/staircase.py times the worst request that's known. There's no limit on how often a client may ask.
+- A large request that finds the server short of memory, or gets no turn at planning in 30 s, is told `ERR busy`. If very many arrive together near the memory limit, some can still be reset with no reply.
 
 ## The code
-In src/, maps.stet defines a joined map, and atlas.stet and state.stet keep what's published. planning.stet makes a plan in two steps: mending.stet chooses editions that join, and groups.stet divides the moves and explains them. talk.stet handles a connection, with requests.stet and replies.stet. test/interrupted.py has a small device that resumes.
+In src/, maps.stet defines a joined map, and atlas.stet and state.stet keep what's published. planning.stet makes a plan in two steps: mending.stet chooses editions that join, and groups.stet divides the moves and explains them. talk.stet handles a connection, with requests.stet and replies.stet. src/proofs/ has the lemmas about the atlas and plans. test/interrupted.py has a small device that resumes.
