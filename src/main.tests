@@ -1,5 +1,6 @@
 // These tests run the real main on a simulated network, disk and clock.
 import codec
+import runtime
 import sha256
 import tasks
 import server/scenarios { checkpoint, count_writes_containing, send_sigterm, write_bytes }
@@ -175,6 +176,23 @@ test "whatever fails, an edition appears whole or not at all, and can be sent ag
     expect send("hiker", "UPDATE\nWANT ridge\nEND\n")
       .ends_with("{sent("ridge", ["r2"])}READY 1\nEND\n")
     expect send("hiker", "LIST\n") == whole
+  })
+}
+
+test "while memory is short, nothing is added, but what's stored can be sent again" {
+  with_server(() => {
+    sign_in("publisher")
+    first = reroute(1, 10, ["r1"], ["v1"])
+    expect send("publisher", first) == "OK\n"
+
+    runtime.simulate_memory_shortage(true)
+    additions = [put_request("summit"), reroute(2, 20, ["r1"], ["v1"])]
+    for request in additions { expect send("publisher", request) == "ERR busy\n" }
+    for request in [put_request("r1"), first] { expect send("publisher", request) == "OK\n" }
+    expect send("hiker", "LIST\n") == "OK 1\nREGION ridge 1\nREGION valley 1\nEND\n"
+
+    runtime.simulate_memory_shortage(false)
+    for request in additions { expect send("publisher", request) == "OK\n" }
   })
 }
 
