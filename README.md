@@ -91,6 +91,8 @@ Each of these is answered by `OK`. A PUT or a PUBLISH is on disk by then, and is
 
 The limits are 10,000 regions, 1,000 crossings and 65,536 pieces in a revision, 64 KiB in a piece, 512 bytes in a line, and 250,000 lines between a command and its END. A request has two minutes to arrive, and a client that's silent or stops reading for a minute is dropped.
 
+Every revision's borders stay in memory, at 100 to 400 bytes for each crossing and each region. Once they would fill half of the memory limit, which is `STET_MEMORY` or else the machine's, a new piece or edition gets `ERR busy`, and the log says to raise the limit. The rest is needed to serve hikers and to start again.
+
 ## How sure it is
 **Proved of every plan,** from the parsed request to the list of groups, with each border as it was published (`plan` in src/planning.stet):
 - Whichever of its groups are switched on, any two regions on the device list the same crossings between them.

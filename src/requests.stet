@@ -50,15 +50,13 @@ pub fn add_draft_line(edit drafts: Map<Region, Draft>, line: [u8]) {
     ["CROSS", neighbor, trail, latitude, longitude] if neighbor != region => {
       crossing = parse_crossing(trail, latitude, longitude)
       draft.borders.get_or_insert(parse_name(neighbor), Set()).add(crossing)
-      if crossing_count(draft) > max_crossings { fail Refusal.bad }
+      if draft.crossing_count() > max_crossings { fail Refusal.bad }
     }
     ["PIECE", checksum] if draft.pieces.size < max_pieces =>
       draft.pieces.push(parse_checksum(checksum))
     else => fail Refusal.bad
   }
 }
-
-fn crossing_count(draft: Draft) -> Int { draft.borders.map((_, crossings) => crossings.size).sum() }
 
 // ## The lines of a PLAN or an UPDATE
 

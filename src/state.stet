@@ -11,6 +11,8 @@ import ./refusal { Refusal }
 // A revision as its publisher sends it. The region's data is its pieces, one after another.
 pub data Draft { borders: Borders = Map(), pieces: List<Checksum> = [] }
 
+pub fn Draft.crossing_count(self) -> Int { @borders.map((_, crossings) => crossings.size).sum() }
+
 // What a device is told of a revision's data. `checksum` is that of its pieces' checksums, in
 // order.
 pub data Contents { size: Size, piece_count: Size, checksum: Checksum }
@@ -83,9 +85,11 @@ pub State is saved_state.Stored {
   }
 }
 
+pub fn State.has_piece(self, checksum: Checksum) -> Bool { @piece_sizes.has(checksum) }
+
 // Editions share the pieces that they have in common, so a piece is stored only once.
 pub fn State.add_piece(edit self, piece: Piece) {
-  if @piece_sizes.has(piece.checksum) { return }
+  if @has_piece(piece.checksum) { return }
   @piece_sizes.insert(piece.checksum, piece.bytes.size)
   @pieces.insert(piece.checksum, piece.bytes)
 }

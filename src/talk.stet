@@ -2,6 +2,7 @@
 // only what's on disk.
 import error
 import net
+import serving
 import server/auth_throttle
 import server/config
 import server/listener { Connection }
@@ -29,6 +30,11 @@ const lines_per_reservation = 1_000
 const memory_per_line = 1_024            // As the request holds it, once it's parsed.
 const memory_per_planned_region = 2_048  // Its part of a plan, and the lines that describe that.
 const memory_per_listed_piece = 128      // Its checksum, as it's read from disk and copied.
+
+// Borders take up to half as much memory again when they're read back at startup. So what's stored
+// may fill only half of the limit, and not the three quarters that the store would allow.
+const max_stored_percent = 50
+const memory_per_stored_line = 512  // A PUT, a REGION or a CROSS, with the longest names.
 
 pub const options: listener.Options = listener.Options {
   request_read_timeout: 2m,
@@ -195,6 +201,8 @@ fn put(edit connection: Connection, _by: Publisher, size: PieceSize, checksum: C
   bytes = connection.read_exact(size)
   if not connection.read_line(max_line_size).is_empty() { fail Refusal.bad }
   piece = Piece.checked(checksum, bytes) else fail Refusal.checksum
+  if not database.state().has_piece(checksum) { check_room_to_store(1) }
+
   database.change(rules.no_caller(), (state, _) => state.add_piece(piece))
   connection.send("OK\n")
 }
@@ -203,8 +211,19 @@ fn publish(edit connection: Connection, by: Publisher, edition: Edition) {
   var drafts = Map<Region, Draft>()
   read_lines(edit connection, line => requests.add_draft_line(edit drafts, line))
   if drafts.is_empty() { fail Refusal.bad }
+  if edition > database.state().atlas.edition {
+    check_room_to_store(drafts.map((_, draft) => 1 + draft.crossing_count()).sum())
+  }
 
   database.change(rules.no_caller(), (state, _) => state.publish(edition, drafts))
   Log.line("{by.name} published edition {edition}")
   connection.send("OK\n")
+}
+
+fn check_room_to_store(line_count: Int) {
+  pages = (line_count * memory_per_stored_line).ceil_div(4_096)
+  if serving.lasts_past(max_stored_percent, pages) {
+    Log.line("a write was refused, to leave room for a restart: raise STET_MEMORY")
+    fail Refusal.busy
+  }
 }
