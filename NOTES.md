@@ -26,5 +26,6 @@ SPEC.md is a brief, so these were decided here. The owner may want another answe
 - A GOT for an edition that isn't in the plan is ignored. In an UPDATE, one that counts more pieces than the planned edition has is `ERR bad`.
 - A request may name a region only once in each kind of line. A PUBLISH needs at least one region, but a region may have no pieces.
 - A PUBLISH of an existing edition is `OK` if that edition has each of its regions exactly as sent, and otherwise `ERR edition`.
-- A large request waits for memory for up to a minute before it's told `ERR busy`, and doesn't wait at all if the client has closed its sending side.
+- A request of 1,000 lines or more is told `ERR busy` at once if clients are using half of the memory that stored data leaves them.
+- A large reply waits for memory for up to a minute before it's `ERR busy`, and doesn't wait at all if the client has closed its sending side.
 - Nothing is ever removed, not even a piece that no edition lists.

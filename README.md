@@ -120,7 +120,7 @@ The proofs take the store's and the token library's word for what they do. They 
 - A valid edition is accepted, and survives crashes and disk faults whole or not at all. Clients that act at once don't disturb each other.
 - What a stranger is told doesn't depend on the publishers' tokens or names, and a token isn't logged or saved. Timing isn't tested.
 - A plan's work grows only in step with the histories of the regions that it names. It's written to read each of their revisions at most nine times as it chooses editions, and test/staircase.py times the worst request that's known. There's no limit on how often a client may ask.
-- A large request that finds the server short of memory, or gets no turn at planning in 30 s, is told `ERR busy`. If very many arrive together near the memory limit, some can still be reset with no reply.
+- A large request that finds the server short of memory, or gets no turn at planning in 30 s, is told `ERR busy`. Hundreds of unfinished downloads or short requests can still fill a small server's memory, and some of those are then reset with no reply.
 
 ## The code
 In src/, maps.stet defines a joined map, and atlas.stet and state.stet keep what's published. planning.stet makes a plan in two steps: mending.stet chooses editions that join, and groups.stet divides the moves and explains them. talk.stet handles a connection, with requests.stet and replies.stet. src/proofs/ has the lemmas about the atlas and plans. test/interrupted.py has a small device that resumes.

@@ -2,7 +2,9 @@
 // only what's on disk.
 import error
 import net
+import runtime
 import serving
+import tasks
 import server/auth_throttle
 import server/config
 import server/listener { Connection }
@@ -22,12 +24,11 @@ import ./state { database, Draft }
 const max_line_size = 512
 const max_request_lines = 250_000
 const max_plans_at_once = 4
+const lines_per_memory_check = 1_000
 
-// Near the memory limit, a connection that allocates is reset with no reply. So anything large
+// Near the memory limit, a connection that allocates is reset with no reply. So a large reply
 // reserves its memory first, and is told `ERR busy` if that doesn't come free. A reservation lasts
 // until the connection sends, or waits for input.
-const lines_per_reservation = 1_000
-const memory_per_line = 1_024            // As the request holds it, once it's parsed.
 const memory_per_planned_region = 2_048  // Its part of a plan, and the lines that describe that.
 const memory_per_listed_piece = 128      // Its checksum, as it's read from disk and copied.
 
@@ -112,8 +113,8 @@ fn answer_request(
 // Passes the rest of a request's lines to `add_line`, up to its END.
 fn read_lines(edit connection: Connection, add_line: fn([u8]) fails Refusal) {
   for count in 0..=max_request_lines {
-    if count > 0 and count % lines_per_reservation == 0 {
-      connection.reserve_memory(lines_per_reservation * memory_per_line)
+    if count > 0 and count % lines_per_memory_check == 0 and not has_room_to_read() {
+      fail listener.EndReason.full
     }
 
     line = connection.read_line(max_line_size)
@@ -122,6 +123,15 @@ fn read_lines(edit connection: Connection, add_line: fn([u8]) fails Refusal) {
   }
 
   fail Refusal.bad
+}
+
+// Requests may fill half of the room that stored data leaves, and answering them takes the rest.
+// One that finds no room doesn't wait for any, since it would hold on to what it has read.
+fn has_room_to_read() -> Bool {
+  limit = runtime.read(:memory_limit) else return true
+  used = runtime.read(:memory) else return true
+  stored = runtime.read(:memory_long_lived) else return true
+  used - stored < (serving.Split.large.of(limit) - stored) / 2
 }
 
 // ## Hikers
@@ -138,7 +148,13 @@ fn make_plan(edit connection: Connection, request: Request) -> List<Group> {
     (request.holdings.size + request.wishes.size) * memory_per_planned_region
   )
   groups = slots.run_when_free("plans", () => max_plans_at_once, 30s, () => {
-    store.read_state(database.state(), state => planning.plan(state.atlas, request))
+    // Regions with many neighbors can take more than was reserved, which then stops only the plan.
+    tasks.isolated(() => {
+      store.read_state(database.state(), state => planning.plan(state.atlas, request))
+    }) catch tasks.StopReport(report) {
+      if report.reason is :panic { panic("planning panicked") }
+      fail Refusal.busy
+    }
   })
 
   groups else fail Refusal.busy

@@ -9,13 +9,14 @@ NAMES = [f"r{i}".ljust(64, "x") for i in range(10_000)]
 BIG = NAMES[0]  # This region has the most pieces that one may have.
 SMALL = ["UPDATE", f"WANT {NAMES[1]}", "END"]
 
-# One for each reservation, in the order in which they stop fitting. With each is the number of lines
-# that its reply has before it reserves.
+# Two that are long to read, and then one for each reservation, in the order in which they stop
+# fitting. With each is the number of lines that its reply has before it's refused.
 LARGE = [
     (["PLAN", *(f"WANT {name}" for name in NAMES), "END"], 0),
+    (["PLAN", *(f"GOT {name} 1 1" for name in NAMES[:1_000]), "END"], 0),
     (["UPDATE", f"WANT {BIG}", f"GOT {BIG} 1 65535", "END"], 3),
     (["LIST"], 0),
-    (["PLAN", *(f"GOT {name} 1 1" for name in NAMES[:1_000]), "END"], 0),
+    (["PLAN", *(f"WANT {name}" for name in NAMES[:990]), "END"], 0),
 ]
 
 
@@ -42,7 +43,7 @@ with server(STET_MEMORY="64M"):
     whole_replies = [reply_to(request) for request, _ in LARGE]
     assert all(reply[-1] == b"END\n" for reply in [small_reply, *whole_replies])
 
-    # Each of these holds memory with a request that never ends, and is too short to reserve any.
+    # Each of these holds memory with a request that never ends, and is too short to be refused.
     stalled = []
     for (request, lines_before), whole in zip(LARGE, whole_replies):
         while (reply := reply_to(request)) == whole:
