@@ -76,6 +76,32 @@ test "a region that's published late forces a neighbor that's older than the tra
   expect planned(atlas, first_editions, ["d"]) == ["d3, c2 by d at 2"]
 }
 
+test "a device gets the same plan whichever region it lists first, so it can resume" {
+  // The trail from a to d has a detour in editions 2 and 3.
+  var atlas = Atlas()
+  publish(edit atlas, [
+    ("a", [("b", 1), ("c", 1), ("d", 1)]),
+    ("b", [("a", 1)]),
+    ("c", [("a", 1), ("d", 1)]),
+    ("d", [("a", 1), ("c", 1)]),
+  ])
+  publish(edit atlas, [
+    ("a", [("b", 1), ("c", 1), ("d", 2)]),
+    ("c", [("a", 1), ("d", 2)]),
+    ("d", [("a", 2), ("c", 2)]),
+  ])
+  publish(edit atlas, [("a", [("b", 1), ("c", 3), ("d", 2)]), ("c", [("a", 3), ("d", 2)])])
+  publish(edit atlas, [
+    ("a", [("b", 4), ("c", 3), ("d", 1)]),
+    ("b", [("a", 4)]),
+    ("d", [("a", 1), ("c", 2)]),
+  ])
+
+  holdings = first_editions + [(Region("d"), Edition(1))]
+  expect planned(atlas, holdings, ["c"]) == ["c3, a3 by c at 3, d2 by c at 2"]
+  expect planned(atlas, holdings.reversed(), ["c"]) == ["c3, a3 by c at 3, d2 by c at 2"]
+}
+
 test "an unknown region or edition is refused, and so is a torn map" {
   expect planned(rerouted(), [], ["z"]) fails :unknown("z", none)
   expect planned(rerouted(), [("a", 3)], ["a"]) fails :unknown("a", some(3))
