@@ -237,6 +237,46 @@ test "plans obey the rules, and are the smallest if no border was ever changed b
   }
 }
 
+fn shuffled<T: Copy + Owned>(edit rng: random.Rng, by_region: Map<Region, T>) -> Map<Region, T> {
+  var regions = by_region.keys()
+  rng.shuffle(edit regions)
+  Map.of(regions, region => (region, by_region[region]))
+}
+
+test "a request's lines can come in any order, and give the same groups" (
+  seed: u64,
+  has_latecomers: Bool,
+) {
+  var rng = random.new(seed)
+  for _ in 0..10 {
+    history = random_history(edit rng, has_undoing: true, has_latecomers)
+    atlas = history.published()
+    for _ in 0..10 {
+      // The device was last updated in full as of one edition, so it's joined.
+      var request = Request {}
+      updated = 1 + rng.below(3)
+      for region, name in names {
+        editions = history.editions_of(region)
+        if editions.last_where(edition => edition <= updated) is some(held) {
+          request.holdings[name] = held
+        }
+
+        if rng.below(3) == 0 {
+          request.wishes[name] = :at_least(rng.choice(editions) else continue)
+        }
+      }
+
+      reordered = Request {
+        holdings: shuffled(edit rng, request.holdings),
+        wishes: shuffled(edit rng, request.wishes),
+      }
+
+      expect planning.plan(atlas, reordered).map(revisions_in).sorted()
+        == planning.plan(atlas, request).map(revisions_in).sorted()
+    }
+  }
+}
+
 // These histories are too short to use up a real plan's look aheads.
 test "with few look aheads or none, mending still joins, and is the smallest without undoing" (
   seed: u64,
