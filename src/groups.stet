@@ -132,10 +132,11 @@ pub fn Update.split(self) -> List<Group> {
   groups
 }
 
+// This goes by name, so that a group's order and reasons don't depend on the order of the holdings.
 fn add_neighbors(edit neighbors: Neighbors, map: TrailMap) {
   claim has_borders_of(neighbors, map) and keeps_all(old neighbors, neighbors)
 
-  for region, revision in map { add_neighbors_of(edit neighbors, region, revision) }
+  for region in map.keys().sorted() { add_neighbors_of(edit neighbors, region, map[region]) }
 }
 
 fn add_neighbors_of(edit neighbors: Neighbors, region: Region, revision: Revision) {

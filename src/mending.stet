@@ -97,13 +97,15 @@ fn mend_border(
   map[lagging] = next
 }
 
+// Where a border was changed back, the order of mending decides which editions are chosen. So these
+// go by name, and a device that resumes needn't list its regions as it did before.
 fn all_borders(map: TrailMap) -> Set<Border> {
   claim every region, revision in map {
     every neighbor, _ in revision.borders.value { result.has((region, neighbor)) }
   }
 
   var borders = Set<Border>()
-  for region, revision in map { add_borders(edit borders, region, revision) }
+  for region in map.keys().sorted() { add_borders(edit borders, region, map[region]) }
   borders
 }
 
