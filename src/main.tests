@@ -63,6 +63,27 @@ test "a piece is stored only if it matches its checksum, and can be sent twice" 
   })
 }
 
+test "a piece that two publishers send at once is on disk before either is told so" {
+  with_server(() => {
+    for name in ["first", "second"] { sign_in(name) }
+    scenarios.set_disk_fault(:slow(2s))
+    expect write_bytes("first", put_request("summit"), 100ms).bytes().is_empty()
+    reply = scenarios.write_bytes_until(
+      "second",
+      put_request("summit"),
+      10s,
+      got => got.bytes() == "OK\n",
+    )
+    expect reply.bytes() == "OK\n"
+
+    scenarios.power_loss()
+    scenarios.set_disk_fault(:ok)
+    scenarios.start([])
+    sign_in("later")
+    expect send("later", "PUBLISH 1\nREGION ridge\nPIECE {checksum_of("summit")}\nEND\n") == "OK\n"
+  })
+}
+
 test "only a publisher can store a piece or publish" {
   with_server(() => {
     sign_in("publisher")
