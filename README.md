@@ -67,7 +67,7 @@ Both are answered by `OK group-count`, and for each group `GROUP number` and its
 
 PLAN then sends `END`. UPDATE first sends each group's pieces, followed by `READY number`. A piece is `PIECE region index size checksum`, counting from 0, and then that many bytes and a LF. A region's data is its pieces, one after another. Once a group is ready, the device checks its checksums, and switches on all of its regions at once. Any groups may be switched on, in any order.
 
-**To resume,** send UPDATE again, with what the device holds now and a GOT for each region that it has pieces of. To finish the same plan even if newer editions have appeared, replace the wishes with a WANT for each remaining move at its `to` edition. The server keeps no session, and never removes an edition, so that works after any delay.
+**To resume,** send UPDATE again, with what the device holds now and a GOT for each region that it has pieces of. To be sure of finishing the same plan, replace the wishes with a WANT for each remaining move at its `to` edition. The server keeps no session, and never removes an edition, so that works after any delay. The first wishes may lead to other editions, whose pieces start again from 0, once a newer edition has appeared or a group has been switched on.
 
 ### Publishers
 Each of these is answered by `OK`. A PUT or a PUBLISH is on disk by then, and is safe to send again.
@@ -91,7 +91,7 @@ Each of these is answered by `OK`. A PUT or a PUBLISH is on disk by then, and is
 
 The limits are 10,000 regions, 1,000 crossings and 65,536 pieces in a revision, 64 KiB in a piece, 512 bytes in a line, and 250,000 lines between a command and its END. A request has two minutes to arrive, and a client that's silent or stops reading for a minute is dropped.
 
-Every revision's borders stay in memory, at 100 to 400 bytes for each crossing and each region. Once they would fill half of the memory limit, which is `STET_MEMORY` or else the machine's, a new piece or edition gets `ERR busy`, and the log says to raise the limit. The rest is needed to serve hikers and to start again.
+Every revision's borders stay in memory, at 100 to 400 bytes for each crossing and each region. Once they and the store's caches would fill half of the memory limit, which is `STET_MEMORY` or else the machine's, a new piece or edition gets `ERR busy`, and the log says to raise the limit. The rest is needed to serve hikers and to start again.
 
 ## How sure it is
 **Proved of every plan,** from the parsed request to the list of groups, with each border as it was published (`plan` in src/planning.stet):
@@ -99,7 +99,7 @@ Every revision's borders stay in memory, at 100 to 400 bytes for each crossing a
 - Each region either has a wish that wasn't met yet, or names a crossing on which its held edition disagrees with the new edition of an earlier region in its group.
 - Each move is to a published revision that's strictly later than the held one, and no region is in two groups.
 - Each wish is met by the plan, or was met already. A wish for the newest edition is met only by the newest.
-- A plan is made exactly when the holdings are published and joined, and each wish is for something that's published.
+- Given the memory and time, a plan is made exactly when the holdings are published and joined, and each wish is for something that's published.
 - Planning ends, and doesn't panic unless the store's own tables are damaged. That says nothing of its time or memory.
 
 **Proved of every change to the saved data** (`State.rules` in src/state.stet):
@@ -115,12 +115,12 @@ The proofs take the store's and the token library's word for what they do. They 
 
 **Only tested:**
 - Reading requests and writing replies, including a MOVE's size and checksum, the crossing that `ERR torn` names, and that the pieces sent are the planned revision's.
-- No group could be split. If no border has ever gone back to crossings that it had before, no other plan moves fewer regions or moves any less far. These are compared with an exhaustive search on random histories, in which a region may be published late or never.
-- Resuming sends just the missing pieces.
-- A valid edition is accepted, and survives crashes and disk faults whole or not at all. Clients that act at once don't disturb each other.
+- No group could be split. If no border has ever gone back to crossings that it had before, no other plan moves fewer regions or moves any less far. These are compared with an exhaustive search on random histories, in which a region may be published late or never. If a border has gone back, a plan sometimes moves more than it needs to (NOTES.md).
+- Resuming sends just the missing pieces, and the order of a request's lines doesn't change the editions that are planned.
+- A piece that's PUT is stored. A valid edition is accepted if there's room, and survives crashes and disk faults whole or not at all. A server that has no more room still serves hikers, and starts again. Clients that act at once don't disturb each other.
 - What a stranger is told doesn't depend on the publishers' tokens or names, and a token isn't logged or saved. Timing isn't tested.
 - A plan's work grows only in step with the histories of the regions that it names. It's written to read each of their revisions at most nine times as it chooses editions, and test/staircase.py times the worst request that's known. There's no limit on how often a client may ask.
-- A large request that finds the server short of memory, or gets no turn at planning in 30 s, is told `ERR busy`. Hundreds of unfinished downloads or short requests can still fill a small server's memory, and some of those are then reset with no reply.
+- A large request that finds the server short of memory, or gets no turn at planning in 30 s, is told `ERR busy`. Hundreds of unfinished downloads or short requests can still fill a small server's memory, and some clients are then reset with no reply.
 
 ## The code
 In src/, maps.stet defines a joined map, and atlas.stet and state.stet keep what's published. planning.stet makes a plan in two steps: mending.stet chooses editions that join, and groups.stet divides the moves and explains them. talk.stet handles a connection, with requests.stet and replies.stet. src/proofs/ has the lemmas about the atlas and plans. test/interrupted.py has a small device that resumes.
