@@ -14,11 +14,12 @@ def checksum(data):
 
 
 @contextlib.contextmanager
-def server(**settings):
+def server(log=None, **settings):
     process = subprocess.Popen(
         [os.environ["PROGRAM"], "--listen", f"127.0.0.1:{PORT}"],
         env={**os.environ, "PUBLISHERS": f"survey:{TOKEN}", **settings},
         stdout=subprocess.PIPE,
+        stderr=log,
     )
     try:
         assert process.stdout.readline().startswith(b"listening")
@@ -46,15 +47,23 @@ class Client:
         self.socket.sendall("".join(f"{line}\n" for line in lines).encode())
         return self.line()
 
-    def rest(self):
-        """Yields each remaining line of a reply. A PIECE's checked bytes replace its last two words."""
-        while (words := self.line()) != ["END"]:
-            assert words and words[0] != "ERR", words
+    def until_closed(self):
+        """Yields each remaining line. A PIECE's checked bytes replace its last two words."""
+        while words := self.line():
             if words[0] == "PIECE":
                 data = self.input.read(int(words[3]))
                 assert checksum(data) == words[4] and self.line() == []
                 words[3:] = [data]
             yield words
+
+    def rest(self):
+        """Yields each remaining line of a reply, which has to reach its END."""
+        for words in self.until_closed():
+            if words == ["END"]:
+                return
+            assert words[0] != "ERR", words
+            yield words
+        raise AssertionError("the reply has no END")
 
 
 class Publisher(Client):
@@ -62,10 +71,15 @@ class Publisher(Client):
         super().__init__()
         assert self.ask(f"AUTH {TOKEN}") == ["OK"]
 
+    def ask_put(self, piece, under=None):
+        """Sends a piece, under its own checksum or another, and returns the reply."""
+        heading = f"PUT {len(piece)} {under or checksum(piece)}\n"
+        self.socket.sendall(heading.encode() + piece + b"\n")
+        return self.line()
+
     def put(self, piece):
         """Stores a piece, and returns the line that lists it."""
-        self.socket.sendall(f"PUT {len(piece)} {checksum(piece)}\n".encode() + piece + b"\n")
-        assert self.line() == ["OK"]
+        assert self.ask_put(piece) == ["OK"]
         return f"PIECE {checksum(piece)}"
 
     def publish(self, edition, lines):

@@ -1,0 +1,53 @@
+"""Damages a stopped server's data, and reads what its log and its hikers are then told."""
+import contextlib
+import pathlib
+import signal
+
+from support.client import Client, server
+
+DOWN = ["ERR", "down"]
+
+
+@contextlib.contextmanager
+def running():
+    """Runs the server, and stops it as an operator would. Yields its log, to be read as it grows."""
+    with open("log", "w") as output, open("log") as log, server(log=output) as process:
+        yield log
+        process.send_signal(signal.SIGTERM)
+        assert process.wait(60) == 0
+
+
+def put_padding(publisher, rng):
+    """Moves the earlier pieces out of the journal, where damage would stop the server starting."""
+    for _ in range(1_500):
+        publisher.put(rng.randbytes(65_536))
+
+
+def damage(targets):
+    """Overwrites the first four bytes of each target, wherever the data folder holds it."""
+    found = set()
+    for path in pathlib.Path("data").rglob("*.table"):
+        contents = bytearray(path.read_bytes())
+        for target in targets:
+            if (at := contents.find(target)) >= 0:
+                contents[at : at + 4] = bytes(byte ^ 0xFF for byte in target[:4])
+                found.add(target)
+        path.write_bytes(contents)
+    assert found == set(targets)
+
+
+def update(*lines):
+    """Returns all that a hiker is sent after the OK of a plan with one group."""
+    with contextlib.closing(Client()) as hiker:
+        assert hiker.ask("UPDATE", *lines, "END") == ["OK", "1"]
+        reply = []
+        for words in hiker.until_closed():
+            reply.append(words)
+            if words == ["END"]:
+                break
+        return reply
+
+
+def was_logged(log, *parts):
+    """Whether a line that's been logged since the last call has all of these parts."""
+    return any(all(part in line for part in parts) for line in log.readlines())
