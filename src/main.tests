@@ -84,6 +84,37 @@ test "a piece that two publishers send at once is on disk before either is told 
   })
 }
 
+// The server, on a disk that's too slow to give back any piece once UNREADABLE is set.
+fn serve_from_slow_disk() {
+  options = cli.read<Options>("trailmaps")
+  publishers = config.tokens_from_env("PUBLISHERS")
+  var opened = saved_state_disk.open_in(database, "data")
+  if settings.has("UNREADABLE") { opened.fail_reads("") }
+  with saved_state.Store = edit opened {
+    database.upkeep().run(() => run_listener(options.listen, publishers))
+  }
+}
+
+test "a stored piece that can't be read isn't acknowledged" {
+  scenarios.run(
+    () => {
+      serve_from_slow_disk() catch _ { return 1 }
+      0
+    },
+    settings: ["--listen", "127.0.0.1:8090", "PUBLISHERS=survey:{token}"],
+    () => {
+      request = "AUTH {token}\n{put_request("summit")}"
+      expect send("publisher", request) == "OK\nOK\n"
+
+      scenarios.kill()
+      scenarios.start(["UNREADABLE=1"])
+      since = checkpoint()
+      expect is_closed_after(request, "OK\nERR down\n")
+      expect since.was_logged(checksum_of("summit"))
+    },
+  )
+}
+
 test "only a publisher can store a piece or publish" {
   with_server(() => {
     sign_in("publisher")

@@ -87,11 +87,17 @@ pub State is saved_state.Stored {
 
 pub fn State.has_piece(self, checksum: Checksum) -> Bool { @piece_sizes.has(checksum) }
 
-// Editions share the pieces that they have in common, so a piece is stored only once.
-pub fn State.add_piece(edit self, piece: Piece) {
-  if @has_piece(piece.checksum) { return }
+// Editions share the pieces that they have in common, so a piece is stored only once. Returns
+// whether this one was new.
+pub fn State.add_piece(edit self, piece: Piece) -> Bool {
+  claim result == ((old self).piece_sizes.row(piece.checksum) is none)
+  claim if result { @pieces.row(piece.checksum) == some(piece.bytes) }
+  claim result or identical(self, old self)
+
+  if @has_piece(piece.checksum) { return false }
   @piece_sizes.insert(piece.checksum, piece.bytes.size)
   @pieces.insert(piece.checksum, piece.bytes)
+  true
 }
 
 // A publisher who got no reply may send an edition again, which succeeds and changes nothing.
@@ -163,7 +169,9 @@ pub fn State.pieces_of(self, region: Region, edition: Edition) -> List<Checksum>
 
 // The checksum is of a published revision's piece.
 pub fn State.piece(self, checksum: Checksum) -> Piece {
-  claim if succeeds { result.checksum == checksum }
+  claim if succeeds {
+    result.checksum == checksum and @pieces.row(checksum) == some(result.bytes)
+  }
 
   bytes = @pieces.get(checksum) else panic("a revision's pieces were stored before it")
   Piece.checked(checksum, bytes)

@@ -9,7 +9,7 @@ fn ridge(draft: Draft) -> Map<Region, Draft> { Map.of_pairs([(Region("ridge"), d
 // Edition 1 has the region "ridge", whose one piece is "summit".
 fn published() -> State {
   var state = State {}
-  state.add_piece(piece_of("summit"))
+  _ = state.add_piece(piece_of("summit"))
   state.publish(1, ridge(Draft { pieces: [piece_of("summit").checksum] }))
   state
 }
@@ -51,7 +51,7 @@ fn is_allowed(make_edit: fn(edit State)) -> Bool {
 }
 
 test "what's published can be added to, but not changed or removed" {
-  expect is_allowed(state => state.add_piece(piece_of("hut")))
+  expect is_allowed(state => { _ = state.add_piece(piece_of("hut")) })
   expect not is_allowed(state => state.pieces.put(piece_of("summit").checksum, [0]))
   expect not is_allowed(state => state.piece_sizes.put(piece_of("summit").checksum, 1))
   expect not is_allowed(state => { state.atlas = Atlas() })

@@ -19,7 +19,7 @@ import ./planning { Request }
 import ./refusal { Refusal }
 import ./replies
 import ./requests
-import ./state { database, Draft }
+import ./state { database, Draft, State }
 
 const max_line_size = 512
 const max_request_lines = 250_000
@@ -214,12 +214,18 @@ fn sign_in(socket: net.Conn, token: Str, publishers: config.Tokens) -> Publisher
 }
 
 fn put(edit connection: Connection, _by: Publisher, size: PieceSize, checksum: Checksum) {
+  // A publisher is told OK only if this PUT stored the piece, or read a sound copy of it back.
+  claim before Connection.send(_, _) {
+    any State.add_piece(_, added) returned true { added.checksum == checksum }
+      or State.piece(_, checksum) returned _
+  }
+
   bytes = connection.read_exact(size)
   if not connection.read_line(max_line_size).is_empty() { fail Refusal.bad }
   piece = Piece.checked(checksum, bytes) else fail Refusal.checksum
   if not database.state().has_piece(checksum) { check_room_to_store(1) }
 
-  database.change(rules.no_caller(), (state, _) => state.add_piece(piece))
+  _ = database.change(rules.no_caller(), (state, _) => state.add_piece(piece))
   connection.send("OK\n")
 }
 
