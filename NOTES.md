@@ -5,7 +5,6 @@ SPEC.md is a brief, so these were decided here. The owner may want another answe
 - **Is a region too many acceptable after a detour is undone?** SPEC.md says "just the changes needed", and there a plan can miss that. Say that a, b and c all border one another, and d borders c. Edition 2 reroutes a–c and detours b–c, edition 3 reroutes a–b, and edition 4 undoes the detour and reroutes c–d. A device at edition 1 that wishes for a is sent all four, though a 3, b 3 and c 2 would join. On random histories full of detours, under 1 plan in 100 has such a region. The map still joins. The cure is a search that backtracks, which would need a budget to keep a plan's work bounded, and so would still miss some.
 - **Should a client have a quota?** It has none, for plans or for memory. Enough unfinished downloads or requests make every request of 1,000 lines or more `ERR busy`, a publisher's too, while small updates go on. A quota by address would also hold back hikers who share one.
 - **Should old borders go on disk?** They stay in memory for good, so publishing stops once they fill half of it, until the limit is raised. On disk they could grow freely, but plans would be slower and could fail to read them.
-- **Should a PUT mend a piece that's damaged on disk?** It's answered `OK`, since the piece is known, and mends nothing. Hikers get `ERR down` at that piece until the data is restored from a backup. Mending would be an exception to the rule that no stored piece changes.
 - **How far does a forced neighbor move?** To the edition that mends the border and upsets the fewest of its other borders, and the oldest of those. Taking it to its newest edition would often drag in further regions. A hiker who wants the newest wishes for it. The choice looks only at that region's own borders. If working out one plan moves a region more than eight times, it then just takes the oldest edition that mends the border. That bounds a plan's work without refusing any request, and only matters where a border was changed back.
 - **What if the device's map is torn before the update?** The request is refused, and the reply names the crossing. With two tears, no group could be switched on by itself and leave the map joined. The device can drop one of the two regions, and wish for it again.
 - **Must groups be switched on in order?** No. "Separately" is taken to mean any of them, in any order.
@@ -19,6 +18,7 @@ SPEC.md is a brief, so these were decided here. The owner may want another answe
 5. **I get the publisher's bytes.** Every piece comes with its checksum, and a piece that doesn't match is neither stored nor sent.
 6. **I can carry on.** After an interruption, I'm not sent the pieces that I already have.
 7. **What's published stays.** An edition appears whole or not at all, only if it joins up, and never changes afterward.
+8. **OK means that it's there.** If my PUT is answered `OK`, the server has a sound copy of that piece at that moment.
 
 ## Other rules
 - Two regions are neighbors if either lists a crossing to the other. A trail that's renamed counts as a changed crossing.
@@ -32,4 +32,6 @@ SPEC.md is a brief, so these were decided here. The owner may want another answe
 - A PUBLISH of an existing edition is `OK` if that edition has each of its regions exactly as sent, and otherwise `ERR edition`.
 - A request of 1,000 lines or more is told `ERR busy` at once if clients are using half of their room. That's three quarters of the memory limit, less the stored data.
 - A large reply waits for memory for up to a minute before it's `ERR busy`, and doesn't wait at all if the client has closed its sending side.
+- A stored piece that can't be read, as on a disk that's too slow, is treated as a damaged one is, and the log gives the reason.
+- If a revision's list of pieces can't be read, the log gives the region and the edition.
 - Nothing is ever removed, not even a piece that no edition lists.

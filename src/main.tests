@@ -84,12 +84,12 @@ test "a piece that two publishers send at once is on disk before either is told 
   })
 }
 
-// The server, on a disk that's too slow to give back any piece once UNREADABLE is set.
+// The server, on a disk that's too slow to give back the piece "summit" once UNREADABLE is set.
 fn serve_from_slow_disk() {
   options = cli.read<Options>("trailmaps")
   publishers = config.tokens_from_env("PUBLISHERS")
   var opened = saved_state_disk.open_in(database, "data")
-  if settings.has("UNREADABLE") { opened.fail_reads("") }
+  if settings.has("UNREADABLE") { opened.fail_reads("JN") }  // Two bytes of its checksum.
   with saved_state.Store = edit opened {
     database.upkeep().run(() => run_listener(options.listen, publishers))
   }

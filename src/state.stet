@@ -167,13 +167,13 @@ pub fn State.pieces_of(self, region: Region, edition: Edition) -> List<Checksum>
   @piece_lists.get((region, edition)) else panic("every revision in the atlas has its pieces")
 }
 
-// The checksum is of a published revision's piece.
+// The checksum is of a stored piece.
 pub fn State.piece(self, checksum: Checksum) -> Piece {
   claim if succeeds {
     result.checksum == checksum and @pieces.row(checksum) == some(result.bytes)
   }
 
-  bytes = @pieces.get(checksum) else panic("a revision's pieces were stored before it")
+  bytes = @pieces.get(checksum) else panic("a piece that's listed or has a size is stored")
   Piece.checked(checksum, bytes)
     else fail error.new(500, "a stored piece doesn't match its checksum")
 }

@@ -1,5 +1,6 @@
 // Handles one connection. A write gets its reply only once it's safely on disk, and a read sees
 // only what's on disk.
+import codec
 import error
 import net
 import runtime
@@ -197,10 +198,27 @@ fn send_pieces(edit connection: Connection, region: Region, edition: Edition, fi
   piece_count = database.state().contents_of(region, edition).piece_count
   connection.reserve_memory(piece_count * memory_per_listed_piece) catch :full { fail Refusal.busy }
 
-  checksums = store.read_state(database.state(), state => state.pieces_of(region, edition))
+  checksums = read_piece_list(region, edition)
   for index in first..checksums.size {
-    piece = store.read_state(database.state(), state => state.piece(checksums[index]))
+    piece = read_piece(checksums[index]) catch e {
+      fail error.with_context(e, "sending {region}, edition {edition}, index {index}")
+    }
+
     connection.send(replies.piece(region, index, piece))
+  }
+}
+
+fn read_piece_list(region: Region, edition: Edition) -> List<Checksum> {
+  store.read_state(database.state(), state => state.pieces_of(region, edition)) catch e {
+    fail error.with_context(e, "listing the pieces of {region}, edition {edition}")
+  }
+}
+
+// Fails unless the stored copy can be read and is sound. Inside a change, the read would hold up
+// every other write.
+fn read_piece(checksum: Checksum) -> Piece {
+  store.read_state(database.state(), state => state.piece(checksum)) catch e {
+    fail error.with_context(e, "reading piece {codec.hex(checksum)}")
   }
 }
 
@@ -223,10 +241,15 @@ fn put(edit connection: Connection, _by: Publisher, size: PieceSize, checksum: C
   bytes = connection.read_exact(size)
   if not connection.read_line(max_line_size).is_empty() { fail Refusal.bad }
   piece = Piece.checked(checksum, bytes) else fail Refusal.checksum
-  if not database.state().has_piece(checksum) { check_room_to_store(1) }
-
-  _ = database.change(rules.no_caller(), (state, _) => state.add_piece(piece))
+  if not store_if_new(piece) { _ = read_piece(checksum) }
   connection.send("OK\n")
+}
+
+// Returns false if the piece is already on disk, as it may be after a race with another publisher.
+fn store_if_new(piece: Piece) -> Bool {
+  if database.state().has_piece(piece.checksum) { return false }
+  check_room_to_store(1)
+  database.change(rules.no_caller(), (state, _) => state.add_piece(piece))
 }
 
 fn publish(edit connection: Connection, by: Publisher, edition: Edition) {
