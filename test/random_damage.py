@@ -86,6 +86,8 @@ def check_damaged_list(rng):
     with running() as log:
         assert update(f"WANT {region} {edition}")[2:] == [DOWN]
         assert was_logged(log, region, f"edition {edition}")
+        lines = [f"PIECE {checksum(piece)}" for piece in pieces]
+        assert Publisher().ask(f"PUBLISH {edition}", f"REGION {region}", *lines, "END") == DOWN
 
 
 for seed, check in enumerate([check_damaged_pieces] * 4 + [check_damaged_list]):
