@@ -84,37 +84,6 @@ test "a piece that two publishers send at once is on disk before either is told 
   })
 }
 
-// The server, on a disk that's too slow to give back the piece "summit" once UNREADABLE is set.
-fn serve_from_slow_disk() {
-  options = cli.read<Options>("trailmaps")
-  publishers = config.tokens_from_env("PUBLISHERS")
-  var opened = saved_state_disk.open_in(database, "data")
-  if settings.has("UNREADABLE") { opened.fail_reads("JN") }  // Two bytes of its checksum.
-  with saved_state.Store = edit opened {
-    database.upkeep().run(() => run_listener(options.listen, publishers))
-  }
-}
-
-test "a stored piece that can't be read isn't acknowledged" {
-  scenarios.run(
-    () => {
-      serve_from_slow_disk() catch _ { return 1 }
-      0
-    },
-    settings: ["--listen", "127.0.0.1:8090", "PUBLISHERS=survey:{token}"],
-    () => {
-      request = "AUTH {token}\n{put_request("summit")}"
-      expect send("publisher", request) == "OK\nOK\n"
-
-      scenarios.kill()
-      scenarios.start(["UNREADABLE=1"])
-      since = checkpoint()
-      expect is_closed_after(request, "OK\nERR down\n")
-      expect since.was_logged(checksum_of("summit"))
-    },
-  )
-}
-
 test "only a publisher can store a piece or publish" {
   with_server(() => {
     sign_in("publisher")
@@ -422,6 +391,66 @@ test "pieces of another edition or an unplanned region aren't counted as receive
 test "a device can't have received more pieces than there are" {
   with_atlas(() => {
     expect is_closed_after("UPDATE\nGOT valley 2 4\n{first_request}", "ERR bad\n")
+  })
+}
+
+// ## A disk that can't be read
+
+// A piece's key is its checksum, and these are two bytes of each.
+const in_summit = "JN"
+const in_hut = "nO"
+
+// The server, on a disk that's too slow to give back any row whose key has the text in UNREADABLE.
+fn serve_from_slow_disk() {
+  options = cli.read<Options>("trailmaps")
+  publishers = config.tokens_from_env("PUBLISHERS")
+  var opened = saved_state_disk.open_in(database, "data")
+  if Env.get("UNREADABLE") is some(text) { opened.fail_reads(text) }
+  with saved_state.Store = edit opened {
+    database.upkeep().run(() => run_listener(options.listen, publishers))
+  }
+}
+
+// Publishes edition 1, whose ridge is the piece "summit", and then makes those rows unreadable.
+fn with_unreadable(key_part: Str, scenario: fn()) {
+  scenarios.run(
+    () => {
+      serve_from_slow_disk() catch _ { return 1 }
+      0
+    },
+    settings: ["--listen", "127.0.0.1:8090", "PUBLISHERS=survey:{token}"],
+    () => {
+      sign_in("publisher")
+      expect send("publisher", "PUBLISH 1\nREGION ridge\n{put_pieces(["summit"])}END\n") == "OK\n"
+      scenarios.kill()
+      scenarios.start(["UNREADABLE={key_part}"])
+      scenario()
+    },
+  )
+}
+
+test "a stored piece that can't be read isn't acknowledged" {
+  with_unreadable(in_summit, () => {
+    since = checkpoint()
+    expect is_closed_after("AUTH {token}\n{put_request("summit")}", "OK\nERR down\n")
+    expect since.was_logged(checksum_of("summit"))
+  })
+}
+
+test "whichever row a request can't read, it's told ERR down, and nothing changes" {
+  (key_part, request) = each(
+    ("ridge", "UPDATE\nWANT ridge\nEND\n"),
+    (in_summit, "UPDATE\nWANT ridge\nEND\n"),
+    ("ridge", "PUBLISH 1\nREGION ridge\nPIECE {checksum_of("summit")}\nEND\n"),
+    ("ridge", "PUBLISH 2\nREGION ridge\nEND\n"),
+    (in_hut, put_request("hut")),
+  )
+
+  with_unreadable(key_part, () => {
+    sign_in("later")
+    reply = write_bytes("later", request, 10s)
+    expect reply.bytes().ends_with("ERR down\n") and reply.is_closed()
+    expect send("hiker", "LIST\n") == "OK 1\nREGION ridge 1\nEND\n"
   })
 }
 
