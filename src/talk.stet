@@ -249,7 +249,7 @@ fn put(edit connection: Connection, _by: Publisher, size: PieceSize, checksum: C
 fn store_if_new(piece: Piece) -> Bool {
   if database.state().has_piece(piece.checksum) { return false }
   check_room_to_store(1)
-  database.change(rules.no_caller(), (state, _) => state.add_piece(piece))
+  fail_if_stopped(() => database.change(rules.no_caller(), (state, _) => state.add_piece(piece)))
 }
 
 fn publish(edit connection: Connection, by: Publisher, edition: Edition) {
@@ -260,9 +260,20 @@ fn publish(edit connection: Connection, by: Publisher, edition: Edition) {
     check_room_to_store(drafts.map((_, draft) => 1 + draft.crossing_count()).sum())
   }
 
-  database.change(rules.no_caller(), (state, _) => state.publish(edition, drafts))
+  fail_if_stopped(() => {
+    database.change(rules.no_caller(), (state, _) => state.publish(edition, drafts))
+  })
+
   Log.line("{by.name} published edition {edition}")
   connection.send("OK\n")
+}
+
+// A change that reads a damaged row stops its caller, which would reset the connection. Whatever
+// stopped it, the publisher is told that it may or may not have been saved.
+fn fail_if_stopped<T: Copy + Owned>(change: concurrent fn() -> T fails Refusal | error.Error) -> T {
+  tasks.isolated(change) catch tasks.StopReport(report) {
+    fail error.outcome_unknown("a change was stopped ({report.reason})", :unknown, :app)
+  }
 }
 
 fn check_room_to_store(line_count: Int) {
