@@ -72,7 +72,7 @@ PLAN then sends `END`. UPDATE first sends each group's pieces, followed by `READ
 ### Publishers
 Each of these is answered by `OK`. A PUT or a PUBLISH is on disk by then, and is safe to send again.
 - `AUTH token` comes first.
-- `PUT size checksum`, then that many bytes and a LF, stores a piece.
+- `PUT size checksum`, then that many bytes and a LF, stores a piece. If it's already stored, the answer is `OK` only if the stored copy can be read and matches its checksum, and otherwise `ERR down`.
 - `PUBLISH edition` adds the next edition. For each region that it revises, send `REGION region`, a `CROSS neighbor crossing` for each of its crossings, and a `PIECE checksum` for each of its pieces in order. Then send `END`. If a crossing changes, both of its regions have to be in the edition.
 
 ### Errors
@@ -87,11 +87,34 @@ Each of these is answered by `OK`. A PUT or a PUBLISH is on disk by then, and is
 | `ERR busy` | The server is short of memory or time, so try later. This may come partway through an update, which can be resumed. The connection may be closed. |
 | `ERR bad` | The request is malformed or over a limit. The connection is closed. |
 | `ERR denied` | The token is wrong or missing. The connection is closed. |
-| `ERR down` | The store failed, perhaps partway through an update, and a write may or may not have been saved. The connection is closed. |
+| `ERR down` | The store failed or is damaged, perhaps partway through an update, and a write may or may not have been saved. The connection is closed. |
 
 The limits are 10,000 regions, 1,000 crossings and 65,536 pieces in a revision, 64 KiB in a piece, 512 bytes in a line, and 250,000 lines between a command and its END. A request has two minutes to arrive, and a client that's silent or stops reading for a minute is dropped.
 
 Every revision's borders stay in memory, at 100 to 400 bytes for each crossing and each region. Once they and the store's caches would fill half of the memory limit, which is `STET_MEMORY` or else the machine's, a new piece or edition gets `ERR busy`, and the log says to raise the limit. The rest is needed to serve hikers and to start again.
+
+## Damage and backups
+If a piece is damaged on disk, a hiker's UPDATE ends with `ERR down` at that piece, and a PUT of it is `ERR down`. The log gives its checksum, and for an UPDATE, where it belongs:
+
+    the store failed: sending ridge, edition 1, index 1: reading piece "c0f34b10…": saved rows can't be read because they're damaged
+
+A PUT doesn't mend it, and the cure is a backup. Small pieces that are stored next to it may be lost with it, and the store warns that a damaged file will in time stop writes. Some damage keeps the server from starting, with exit code 4.
+
+**PLAN and PUBLISH don't read the pieces,** so an edition may list a damaged one. To check the pieces, send them again: each `OK` is a sound one, and after an `ERR down`, connect again and go on. Restart the server first, or a piece that was used lately may be checked in memory and not on disk. Sending an edition again checks its lists of pieces in the same way.
+
+**To take a backup** of the folder `data`:
+1. Check the pieces, since a backup copies any damage.
+2. Stop the server with SIGTERM, and wait until it has exited.
+3. Run `cp -a data backup-1 && sync`, with a name that's not in use.
+4. Start the server, and keep a copy of the backup on another machine.
+
+**A restore loses every edition and piece that came after the backup, and devices may already hold those editions.** They have to be published again exactly as they were, under the same numbers, before anything new. So keep what you publish. Until then, such a device gets `ERR unknown`. The server can't tell if a number is used again for something else, and those devices would then keep the wrong maps, whose trails may not join.
+
+**To restore:**
+1. Have every publisher hold back new editions. Stop the server with SIGTERM, and wait until it has exited.
+2. Run `mv data data-damaged && cp -a backup-1 data && sync`, where `data-damaged` is a name that's not in use.
+3. Start the server, and check the pieces. `LIST` gives the newest edition that's left.
+4. PUT the later editions' pieces, and PUBLISH those editions in order.
 
 ## How sure it is
 **Proved of every plan,** from the parsed request to the list of groups, with each border as it was published (`plan` in src/planning.stet):
@@ -109,15 +132,18 @@ Every revision's borders stay in memory, at 100 to 400 bytes for each crossing a
 
 It's also proved that a PUBLISH which succeeds leaves the atlas with the borders and the lists of pieces that were parsed from it, that an edition is refused as torn only if it is, and that a connection changes nothing until the library has accepted its token.
 
+It's proved that a PUT is acknowledged only after its change has added the piece, or the stored copy has been read back and has matched its checksum.
+
 The proofs take the store's and the token library's word for what they do. They suppose that the data was saved by this program and reads back unchanged, and nothing checks the atlas again at startup.
 
-**Checked on every call:** a piece that's read from disk matches its checksum before it's sent. It's proved that a `Piece` can't be made otherwise.
+**Checked on every call:** a piece that's read from disk matches its checksum before it's sent, or a PUT of it is acknowledged. It's proved that a `Piece` can't be made otherwise.
 
 **Only tested:**
 - Reading requests and writing replies, including a MOVE's size and checksum, the crossing that `ERR torn` names, and that the pieces sent are the planned revision's.
 - No group could be split. If no border has ever gone back to crossings that it had before, no other plan moves fewer regions or moves any less far. These are compared with an exhaustive search on random histories, in which a region may be published late or never. If a border has gone back, a plan sometimes moves more than it needs to (NOTES.md).
 - Resuming sends just the missing pieces, and the order of a request's lines doesn't change the editions that are planned.
 - A piece that's PUT is stored. A valid edition is accepted if there's room, and survives crashes and disk faults whole or not at all. A server that has no more room still serves hikers, and starts again. Clients that act at once don't disturb each other.
+- A piece or a list of pieces that's damaged on disk gets `ERR down`, and the log names it. test/damaged_piece.py takes a backup and restores it with the commands above.
 - What a stranger is told doesn't depend on the publishers' tokens or names, and a token isn't logged or saved. Timing isn't tested.
 - A plan's work grows only in step with the histories of the regions that it names. It's written to read each of their revisions at most nine times as it chooses editions, and test/staircase.py times the worst request that's known. There's no limit on how often a client may ask.
 - A large request that finds the server short of memory, or gets no turn at planning in 30 s, is told `ERR busy`. Hundreds of unfinished downloads or short requests can still fill a small server's memory, and some clients are then reset with no reply.

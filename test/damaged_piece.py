@@ -4,7 +4,7 @@ import hashlib
 import random
 import subprocess
 
-from support.client import Publisher, checksum
+from support.client import Client, Publisher, checksum
 from support.damage import DOWN, damage, put_padding, running, update, was_logged
 
 # These are README.md's commands.
@@ -50,8 +50,23 @@ with running() as log:
     assert update("WANT lake") == plan("lake", C) + sent("lake", C) + READY
     assert update("WANT ridge", "GOT ridge 1 2") == plan("ridge", A, B) + READY
 
+    # An edition may list a damaged piece. This one is newer than the backup.
+    later = ["REGION lake", publisher.put(b"jetty"), b]
+    publisher.publish(2, later)
+    later_plan = update("HAVE lake 1", "WANT lake")[:2]
+
 subprocess.run(RESTORE, shell=True, check=True)
 
 with running():
     assert Publisher().ask_put(B) == ["OK"]
     assert update("WANT ridge") == plan("ridge", A, B) + sent("ridge", A, B) + READY
+
+    # A device that holds the lost edition is refused, until that has been published again.
+    request = ["PLAN", "HAVE lake 2", "WANT ridge", "END"]
+    assert Client().ask(*request) == ["ERR", "unknown", "lake", "2"]
+    publisher = Publisher()
+    assert publisher.ask("PUBLISH 2", *later, "END") == ["ERR", "missing", checksum(b"jetty")]
+    publisher.put(b"jetty")
+    publisher.publish(2, later)
+    assert Client().ask(*request) == ["OK", "1"]
+    assert update("HAVE lake 1", "WANT lake") == later_plan + sent("lake", b"jetty", B) + READY
