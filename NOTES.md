@@ -1,14 +1,7 @@
 # Notes
 
 ## Open questions
-SPEC.md is a brief, so these were decided here. The owner may want another answer.
-- **Is a region too many acceptable after a detour is undone?** SPEC.md says "just the changes needed", and there a plan can miss that. Say that a, b and c all border one another, and d borders c. Edition 2 reroutes a–c and detours b–c, edition 3 reroutes a–b, and edition 4 undoes the detour and reroutes c–d. A device at edition 1 that wishes for a is sent all four, though a 3, b 3 and c 2 would join. On random histories full of detours, under 1 plan in 100 has such a region. The map still joins. The cure is a search that backtracks, which would need a budget to keep a plan's work bounded, and so would still miss some.
-- **Should a client have a quota?** It has none, for plans or for memory. Enough unfinished downloads or requests make every request of 1,000 lines or more `ERR busy`, a publisher's too, while small updates go on. A quota by address would also hold back hikers who share one.
-- **Should old borders go on disk?** They stay in memory for good, so publishing stops once they fill half of it, until the limit is raised. On disk they could grow freely, but plans would be slower and could fail to read them.
-- **How far does a forced neighbor move?** To the edition that mends the border and upsets the fewest of its other borders, and the oldest of those. Taking it to its newest edition would often drag in further regions. A hiker who wants the newest wishes for it. The choice looks only at that region's own borders. If working out one plan moves a region more than eight times, it then just takes the oldest edition that mends the border. That bounds a plan's work without refusing any request, and only matters where a border was changed back.
-- **What if the device's map is torn before the update?** The request is refused, and the reply names the crossing. With two tears, no group could be switched on by itself and leave the map joined. The device can drop one of the two regions, and wish for it again.
-- **Must groups be switched on in order?** No. "Separately" is taken to mean any of them, in any order.
-- **Who may call?** Anyone may read maps. Publishing takes a token.
+None.
 
 ## Rules that must always hold
 1. **My trails join.** Whichever groups of an update I have switched on, all neighboring regions on my device agree about their shared crossings.
@@ -21,6 +14,10 @@ SPEC.md is a brief, so these were decided here. The owner may want another answe
 8. **OK means that it's there.** If my PUT is answered `OK`, the server has a sound copy of that piece at that moment.
 
 ## Other rules
+- Anyone may read maps. Publishing takes a token.
+- Any of an update's groups may be switched on, in any order.
+- A forced neighbor moves to the edition that mends the border and upsets the fewest of its other borders, and the oldest of those. The choice looks only at that region's own borders. If working out one plan moves a region more than eight times, it then just takes the oldest edition that mends the border. That bounds a plan's work without refusing any request, and only matters where a border was changed back.
+- If the device's map is torn before the update, the request is refused, and the reply names the crossing. The device can drop one of the two regions, and wish for it again.
 - Two regions are neighbors if either lists a crossing to the other. A trail that's renamed counts as a changed crossing.
 - A crossing may lead to a region that hasn't been published. That region has to meet it when it is.
 - A region that the device neither holds nor wishes for is never added, and a mismatch isn't followed through it.
@@ -32,6 +29,12 @@ SPEC.md is a brief, so these were decided here. The owner may want another answe
 - A PUBLISH of an existing edition is `OK` if that edition has each of its regions exactly as sent, and otherwise `ERR edition`.
 - A request of 1,000 lines or more is told `ERR busy` at once if clients are using half of their room. That's three quarters of the memory limit, less the stored data.
 - A large reply waits for memory for up to a minute before it's `ERR busy`, and doesn't wait at all if the client has closed its sending side.
+- The sound copy behind a PUT's `OK` may be the one in memory, if the piece was stored or read lately.
 - A stored piece that can't be read, as on a disk that's too slow, is treated as a damaged one is, and the log gives the reason.
 - If a revision's list of pieces can't be read, the log gives the region and the edition.
 - Nothing is ever removed, not even a piece that no edition lists.
+
+### Limits that the owner has accepted
+- After a detour is undone, a plan may have a region too many. The map still joins. Say that a, b and c all border one another, and d borders c. Edition 2 reroutes a–c and detours b–c, edition 3 reroutes a–b, and edition 4 undoes the detour and reroutes c–d. A device at edition 1 that wishes for a is sent all four, though a 3, b 3 and c 2 would join.
+- A client has no quota, for plans or for memory. Enough unfinished downloads or requests make every request of 1,000 lines or more `ERR busy`, a publisher's too, while small updates go on.
+- Old borders stay in memory for good, so publishing stops once they fill half of it, until the limit is raised.
