@@ -1,7 +1,7 @@
 # Notes
 
 ## Open questions
-None.
+- **Should a region be allowed two GOTs with REUSE?** A download that's overtaken, and then interrupted again, leaves a device with pieces of two editions that it hasn't switched on. A request still takes only one GOT for a region, so the device has to choose, and may be sent pieces that it has in the other. It avoids that by finishing the first plan, as README.md describes.
 
 ## Rules that must always hold
 1. **My trails join.** Whichever groups of an update I have switched on, all neighboring regions on my device agree about their shared crossings.
@@ -12,6 +12,8 @@ None.
 6. **I can carry on.** After an interruption, I'm not sent the pieces that I already have.
 7. **What's published stays.** An edition appears whole or not at all, only if it joins up, and never changes afterward.
 8. **OK means that it's there.** If my PUT is answered `OK`, the server has a sound copy of that piece at that moment.
+9. **I can make every COPY.** Whichever other groups I've switched on or thrown away, each COPY names pieces that are on my device, and I end up with exactly the publisher's bytes.
+10. **I pay only for what I lack.** With REUSE, I'm never sent a piece that's among its group's sources, and COST is exactly what I'm sent.
 
 ## Other rules
 - Anyone may read maps. Publishing takes a token.
@@ -23,8 +25,10 @@ None.
 - A region that the device neither holds nor wishes for is never added, and a mismatch isn't followed through it.
 - A wish for the held edition or an older one moves nothing. If another wish forces that region, it's reported as forced.
 - Groups come in the order of the wishes that lead to them. The order of a request's lines doesn't change which regions move together, or how far.
-- A region that moves is sent whole, even if it shares pieces with the held edition.
-- A GOT for an edition that isn't in the plan is ignored. In an UPDATE, one that counts more pieces than the planned edition has is `ERR bad`.
+- Without REUSE, a region that moves is sent whole, even if it shares pieces with the held edition.
+- Without REUSE, a GOT for an edition that isn't in the plan is ignored. In an UPDATE, one that counts more pieces than the planned edition has is `ERR bad`.
+- With REUSE, a GOT is ignored if its region doesn't move, or its revision hadn't been published when the plan was made. Any other that counts more pieces than its revision has is `ERR bad`, in a PLAN too. `ERR torn` and `ERR unknown` come before that.
+- With REUSE, a group needs the lists of pieces of its planned editions and of its sources. It needs none if its GOTs leave nothing to send or copy, and a GOT of 0 pieces is no source.
 - A request may name a region only once in each kind of line. A PUBLISH needs at least one region, but a region may have no pieces.
 - A PUBLISH of an existing edition is `OK` if that edition has each of its regions exactly as sent, and otherwise `ERR edition`.
 - A request of 1,000 lines or more is told `ERR busy` at once if clients are using half of their room. That's three quarters of the memory limit, less the stored data.
