@@ -16,3 +16,10 @@ pub fn Piece.checked(checksum: Checksum, take bytes: List<u8>) -> Piece? {
 
   if sha256.sha256(bytes) == checksum { Piece { checksum, bytes } } else { none }
 }
+
+// A MOVE and a COPY give the checksum of their pieces' checksums, in order.
+pub fn checksum_of_list(checksums: [Checksum]) -> Checksum {
+  var hash = sha256.Sha256()
+  for checksum in checksums { hash.add(checksum) }
+  hash.digest()
+}

@@ -29,6 +29,8 @@ pub type State {
 
 pub State is store.Tables
 
+pub fn State.new() -> State { State {} }
+
 // Whatever a plan may name can be sent.
 spec fn State.is_valid(self) -> Bool {
   @atlas.is_valid() and @has_sound_pieces() and every region: Region {
@@ -188,11 +190,10 @@ fn State.add_up(self, checksums: [Checksum]) -> Contents {
   claim succeeds == every checksum in checksums { @piece_sizes.row(checksum) is not none }
   claim if succeeds { result.piece_count == checksums.size }
 
-  var size: Size = 0, hash = sha256.Sha256()
+  var size: Size = 0
   for checksum in checksums {
     size += @piece_sizes.get(checksum) else fail Refusal.missing(checksum)
-    hash.add(checksum)
   }
 
-  Contents { size, piece_count: checksums.size, checksum: hash.digest() }
+  Contents { size, piece_count: checksums.size, checksum: pieces.checksum_of_list(checksums) }
 }

@@ -1,0 +1,110 @@
+// Works out which of a group's pieces a device can copy from those that it has, and which have to
+// be sent. Each group is worked out alone, since the device may switch on or throw away any other.
+import ./groups { Group }
+import ./maps { Edition, Region }
+import ./pieces { Checksum }
+import ./planning { Request }
+import ./refusal { Refusal }
+import ./state { State }
+
+// The update completes a planned revision, and only copies from the others. `held` is the position
+// of the same region's held revision among the group's sources.
+pub type Role = kept | planned(held: Size?)
+
+// A revision of one of the group's regions. When it asks, the device has the first `count` pieces.
+pub data Source { region: Region, edition: Edition, count: Size, piece_count: Size, role: Role }
+
+// A piece, by its revision's position among the group's sources and its index in that revision.
+pub data Place { source: Size, index: Size }
+
+// One line of an update, which gives the device `count` pieces from `to` onward. It's a COPY if it
+// has a `from`, and otherwise a PIECE.
+pub data Step { to: Place, count: Size, from: Place?, checksum: Checksum }
+
+// Lists the held revisions and then the others, each in the order of the group's moves. That's the
+// order in which they're searched for a piece.
+pub fn sources_of(state: State, request: Request, group: Group) -> List<Source> {
+  var sources = List<Source>(), held = Map<Region, Size>()
+  for region, _ in group {
+    edition = request.holdings.get(region) else continue
+    piece_count = state.contents_of(region, edition).piece_count
+    held[region] = sources.size
+    sources.push(Source { region, edition, count: piece_count, piece_count, role: :kept })
+  }
+
+  for region, move in group {
+    sources.push(as_received(state, request, region, move.to.edition, :planned(held.get(region))))
+
+    got = request.progress.get(region) else continue
+    if got.edition == move.to.edition or got.piece_count == 0 { continue }
+    if state.atlas.revision(region, got.edition) is none { continue }
+    sources.push(as_received(state, request, region, got.edition, :kept))
+  }
+
+  sources
+}
+
+// A device that claims more pieces than there are is confused, and mustn't be told to copy them.
+fn as_received(
+  state: State,
+  request: Request,
+  region: Region,
+  edition: Edition,
+  role: Role,
+) -> Source {
+  count = request.pieces_received(region, edition)
+  piece_count = state.contents_of(region, edition).piece_count
+  if count > piece_count { fail Refusal.bad }
+  Source { region, edition, count, piece_count, role }
+}
+
+// Returns the steps that complete the planned revisions. `lists` has each source's pieces.
+pub fn steps_for(sources: [Source], lists: [List<Checksum>]) -> List<Step> {
+  var stock = Stock { counts: List.filled(sources.size, 0) }
+  for at, source in sources { stock.add(lists, at, source.count) }
+
+  var steps = List<Step>()
+  for at, source in sources {
+    :planned(held) = source.role else continue
+    while stock.counts[at] < lists[at].size {
+      step = stock.next_step(lists, at, held)
+      stock.add(lists, at, step.count)
+      steps.push(step)
+    }
+  }
+
+  steps
+}
+
+// What the device has partway through an update: how many pieces of each source, and the first
+// place at which it had each piece.
+type Stock { counts: List<Size>, first_places: Map<Checksum, Place> = Map() }
+
+// The device gains the next `count` pieces of that source.
+fn Stock.add(edit self, lists: [List<Checksum>], source: Size, count: Size) {
+  for index in @counts[source]..@counts[source] + count {
+    _ = @first_places.get_or_insert(lists[source][index], Place { source, index })
+  }
+
+  @counts[source] += count
+}
+
+fn Stock.next_step(self, lists: [List<Checksum>], planned: Size, held: Size?) -> Step {
+  to = Place { source: planned, index: @counts[planned] }
+  needed = lists[planned][to.index..]
+  from = if held is some(source) and lists[source].get(to.index) == some(needed[0]) {
+    Place { source, index: to.index }
+  } else {
+    @first_places.get(needed[0]) else return Step { to, count: 1, from: none, checksum: needed[0] }
+  }
+
+  count = shared_length(needed, lists[from.source][from.index..@counts[from.source]])
+  Step { to, count, from, checksum: pieces.checksum_of_list(needed[..count]) }
+}
+
+// How many pieces the two lists begin with in common.
+fn shared_length(first: [Checksum], second: [Checksum]) -> Size {
+  var count: Size = 0
+  while count < first.size and count < second.size and first[count] == second[count] { count += 1 }
+  count
+}
