@@ -394,6 +394,150 @@ test "a device can't have received more pieces than there are" {
   })
 }
 
+// ## Reusing pieces
+
+// Each letter is a piece made of that letter.
+fn lettered(letters: Str) -> List<Text> {
+  letters.words().map(letter => letter.repeat(if letter == "X" { 500 } else { 1_000 }))
+}
+
+fn put_letters(letters: Str) -> Text { put_pieces(lettered(letters).map(piece => piece[..])) }
+
+fn with_lettered_atlas(scenario: fn()) {
+  with_server(() => {
+    sign_in("publisher")
+    for at, edition in [
+      "REGION ridge\nCROSS valley path 1 0\n{put_letters("A B C D")}"
+        + "REGION valley\nCROSS ridge path 1 0\n{put_letters("E F")}"
+        + "REGION lake\n{put_letters("G H")}",
+      "REGION ridge\nCROSS valley path 1 0\n{put_letters("A X B C D")}",
+      "REGION ridge\nCROSS valley path 3 0\n{put_letters("A X B C Y")}"
+        + "REGION valley\nCROSS ridge path 3 0\n{put_letters("Y D F")}"
+        + "REGION lake\n{put_letters("G A Y")}",
+      "REGION sea\n{put_letters("S S S S S")}",
+    ] {
+      expect send("publisher", "PUBLISH {at + 1}\n{edition}END\n") == "OK\n"
+    }
+
+    scenario()
+  })
+}
+
+// A MOVE line, from the words that come before its contents and after them.
+fn moved(words: Str, letters: Str, why: Str = "wished") -> Text {
+  "MOVE {words} {contents(lettered(letters).map(piece => piece[..]))} {why}\n"
+}
+
+// A COPY line, from the words that come before its checksum.
+fn copied(words: Str, letters: Str) -> Text {
+  checksums = lettered(letters).flat_map(piece => copy sha256.sha256(piece)[..])
+  "COPY {words} {checksum_of(checksums)}\n"
+}
+
+// The PIECE lines for these letters, which begin at the index `first`.
+fn supplied(region: Str, first: Size, letters: Str) -> Text {
+  sent(region, List.filled(first, ""[..]) + lettered(letters).map(piece => piece[..]), first)
+}
+
+fn expect_reuse(lines: Str, plan: Str, steps: Str) {
+  expect send("hiker", "UPDATE\n{lines}REUSE\nEND\n") == "{plan}{steps}END\n"
+}
+
+test "with REUSE, the held edition's pieces are copied, and only the new one is sent" {
+  with_lettered_atlas(() => {
+    lines = "HAVE ridge 1\nWANT ridge 2\n"
+    plan = "OK 1\nGROUP 1\n{moved("ridge 1 2", "A X B C D")}"
+    steps = copied("ridge 0 1 ridge 1 0", "A")
+      + supplied("ridge", 1, "X")
+      + copied("ridge 2 3 ridge 1 1", "B C D")
+    expect_reuse(lines, plan, "{steps}READY 1\n")
+    expect send("hiker", "UPDATE\n{lines}END\n")
+      == "{plan}{supplied("ridge", 0, "A X B C D")}READY 1\nEND\n"
+  })
+}
+
+test "a group copies from its own regions and from what a GOT counts, but not from another group" {
+  with_lettered_atlas(() => {
+    (got, for_ridge) = each(
+      (
+        "",
+        copied("ridge 0 1 ridge 1 0", "A")
+          + supplied("ridge", 1, "X")
+          + copied("ridge 2 2 ridge 1 1", "B C")
+          + supplied("ridge", 4, "Y"),
+      ),
+      ("GOT ridge 3 3\n", copied("ridge 3 1 ridge 1 2", "C") + supplied("ridge", 4, "Y")),
+      ("GOT ridge 3 5\n", ""),
+    )
+
+    expect_reuse(
+      "HAVE ridge 1\nHAVE valley 1\nHAVE lake 1\nWANT ridge\nWANT lake\n{got}",
+      "OK 2\nGROUP 1\n"
+        + moved("ridge 1 3", "A X B C Y")
+        + moved("valley 1 3", "Y D F", "forced ridge path 3 0")
+        + "GROUP 2\n{moved("lake 1 3", "G A Y")}",
+      for_ridge
+        + copied("valley 0 1 ridge 3 4", "Y")
+        + copied("valley 1 1 ridge 1 3", "D")
+        + copied("valley 2 1 valley 1 1", "F")
+        + "READY 1\n"
+        + copied("lake 0 1 lake 1 0", "G")
+        + supplied("lake", 1, "A Y")
+        + "READY 2\n",
+    )
+  })
+}
+
+test "a download that was overtaken by a newer edition is reused" {
+  with_lettered_atlas(() => {
+    plan = "OK 1\nGROUP 1\n{moved("ridge - 3", "A X B C Y")}"
+    expect_reuse(
+      "WANT ridge\nGOT ridge 2 3\n",
+      plan,
+      "{copied("ridge 0 3 ridge 2 0", "A X B")}{supplied("ridge", 3, "C Y")}READY 1\n",
+    )
+
+    whole = "{supplied("ridge", 0, "A X B C Y")}READY 1\n"
+    for ignored in ["GOT ridge 4 1", "GOT ridge 9 9", "GOT lake 3 3", "GOT lake 3 4"] {
+      expect_reuse("WANT ridge\n{ignored}\n", plan, whole)
+    }
+
+    expect send("hiker", "UPDATE\nWANT ridge\nGOT ridge 2 6\nEND\n") == "{plan}{whole}END\n"
+  })
+}
+
+test "a piece that repeats is sent once, and a COPY doesn't read what it writes" {
+  with_lettered_atlas(() => {
+    expect_reuse(
+      "WANT sea\n",
+      "OK 1\nGROUP 1\n{moved("sea - 4", "S S S S S")}",
+      supplied("sea", 0, "S")
+        + copied("sea 1 1 sea 4 0", "S")
+        + copied("sea 2 2 sea 4 0", "S S")
+        + copied("sea 4 1 sea 4 0", "S")
+        + "READY 1\n",
+    )
+  })
+}
+
+test "with REUSE, a plan may still be empty or refused" {
+  with_lettered_atlas(() => {
+    expect_reuse("HAVE lake 3\nWANT lake\n", "OK 0\n", "")
+    command = "UPDATE"
+    expect send("hiker", "{command}\nREUSE\nHAVE ridge 3\nHAVE valley 1\nEND\n")
+      == "ERR torn ridge valley path 3 0\n"
+    for lines in [
+      "REUSE\nWANT sea\nREUSE",
+      "REUSE ridge",
+      "REUSE\nWANT ridge\nGOT ridge 2 6",
+      "REUSE\nWANT sea\nWANT ridge\nGOT ridge 3 6",
+      "REUSE\nHAVE ridge 1\nWANT ridge\nGOT ridge 1 5",
+    ] {
+      expect is_closed_after("{command}\n{lines}\nEND\n", "ERR bad\n")
+    }
+  })
+}
+
 // ## A disk that can't be read
 
 // A piece's key is its checksum, and these are two bytes of each.

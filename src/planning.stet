@@ -18,9 +18,10 @@ pub data Request {
   holdings: Editions = Map(),
   wishes: Map<Region, Wish> = Map(),
   progress: Map<Region, Progress> = Map(),
+  can_reuse: Bool = false,  // The device will copy the pieces that it has, if it's told to.
 }
 
-// Progress with any other edition of the region doesn't count, since its pieces are different ones.
+// Progress with any other edition of the region doesn't count toward this one.
 pub fn Request.pieces_received(self, region: Region, edition: Edition) -> Size {
   if @progress.get(region) is some(got) and got.edition == edition { got.piece_count } else { 0 }
 }

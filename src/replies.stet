@@ -5,6 +5,7 @@ import ./groups { Group, Move }
 import ./maps { Crossing, Edition, Region }
 import ./pieces { Piece }
 import ./refusal { Refusal }
+import ./reuse { Place, Source, Step }
 import ./state { Contents, State }
 
 pub fn listing(atlas: Atlas) -> Text {
@@ -41,6 +42,12 @@ fn move_line(region: Region, held: Edition?, move: Move, contents: Contents) -> 
 pub fn piece(region: Region, index: Size, piece: Piece) -> List<u8> {
   heading = "PIECE {region} {index} {piece.bytes.size} {codec.hex(piece.checksum)}\n"
   concat([heading, piece.bytes, "\n"])
+}
+
+pub fn copy_line(step: Step, from: Place, sources: [Source]) -> Text {
+  origin = sources[from.source]
+  "COPY {sources[step.to.source].region} {step.to.index} {step.count} "
+    + "{origin.region} {origin.edition} {from.index} {codec.hex(step.checksum)}\n"
 }
 
 pub fn refusal(reason: Refusal) -> Text {

@@ -73,6 +73,7 @@ pub fn add_device_line(edit request: Request, line: [u8]) {
         piece_count,
       })
     }
+    ["REUSE"] if not request.can_reuse => request.can_reuse = true
     else => fail Refusal.bad
   }
 }

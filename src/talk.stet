@@ -20,6 +20,7 @@ import ./planning { Request }
 import ./refusal { Refusal }
 import ./replies
 import ./requests
+import ./reuse { Source, Step }
 import ./state { database, Draft, State }
 
 const max_line_size = 512
@@ -169,11 +170,16 @@ fn send_plan(edit connection: Connection, request: Request, groups: [Group]) {
 fn update(edit connection: Connection, request: Request) {
   groups = make_plan(edit connection, request)
   check_progress(request, groups)
+  sources = find_sources(request, groups)
   send_plan(edit connection, request, groups)
   for at, group in groups {
-    for region, move in group {
-      received = request.pieces_received(region, move.to.edition)
-      send_pieces(edit connection, region, move.to.edition, received)
+    if request.can_reuse {
+      send_steps(edit connection, sources[at])
+    } else {
+      for region, move in group {
+        received = request.pieces_received(region, move.to.edition)
+        send_pieces(edit connection, region, move.to.edition, received)
+      }
     }
 
     connection.send("READY {at + 1}\n")
@@ -200,12 +206,22 @@ fn send_pieces(edit connection: Connection, region: Region, edition: Edition, fi
 
   checksums = read_piece_list(region, edition)
   for index in first..checksums.size {
-    piece = read_piece(checksums[index]) catch e {
-      fail error.with_context(e, "sending {region}, edition {edition}, index {index}")
-    }
-
-    connection.send(replies.piece(region, index, piece))
+    send_piece(edit connection, region, edition, index, checksums[index])
   }
+}
+
+fn send_piece(
+  edit connection: Connection,
+  region: Region,
+  edition: Edition,
+  index: Size,
+  checksum: Checksum,
+) {
+  piece = read_piece(checksum) catch e {
+    fail error.with_context(e, "sending {region}, edition {edition}, index {index}")
+  }
+
+  connection.send(replies.piece(region, index, piece))
 }
 
 fn read_piece_list(region: Region, edition: Edition) -> List<Checksum> {
@@ -219,6 +235,31 @@ fn read_piece_list(region: Region, edition: Edition) -> List<Checksum> {
 fn read_piece(checksum: Checksum) -> Piece {
   store.read_state(database.state(), state => state.piece(checksum)) catch e {
     fail error.with_context(e, "reading piece {codec.hex(checksum)}")
+  }
+}
+
+// ## Reusing pieces
+
+// Returns each group's sources, or an empty list without REUSE. They're found only once, since an
+// edition that appears during the download could make another GOT count.
+fn find_sources(request: Request, groups: [Group]) -> List<List<Source>> {
+  if not request.can_reuse { return [] }
+  state = database.state()
+  groups.map(group => reuse.sources_of(state, request, group))
+}
+
+fn find_steps(sources: [Source]) -> List<Step> {
+  reuse.steps_for(sources, sources.map(source => read_piece_list(source.region, source.edition)))
+}
+
+fn send_steps(edit connection: Connection, sources: [Source]) {
+  for step in find_steps(sources) {
+    if step.from is some(from) {
+      connection.send(replies.copy_line(step, from, sources))
+    } else {
+      planned = sources[step.to.source]
+      send_piece(edit connection, planned.region, planned.edition, step.to.index, step.checksum)
+    }
   }
 }
 
