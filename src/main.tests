@@ -440,6 +440,7 @@ fn supplied(region: Str, first: Size, letters: Str) -> Text {
 }
 
 fn expect_reuse(lines: Str, plan: Str, steps: Str) {
+  expect send("hiker", "PLAN\nREUSE\n{lines}END\n") == "{plan}END\n"
   expect send("hiker", "UPDATE\n{lines}REUSE\nEND\n") == "{plan}{steps}END\n"
 }
 
@@ -450,7 +451,7 @@ test "with REUSE, the held edition's pieces are copied, and only the new one is 
     steps = copied("ridge 0 1 ridge 1 0", "A")
       + supplied("ridge", 1, "X")
       + copied("ridge 2 3 ridge 1 1", "B C D")
-    expect_reuse(lines, plan, "{steps}READY 1\n")
+    expect_reuse(lines, "{plan}COST 500 1\n", "{steps}READY 1\n")
     expect send("hiker", "UPDATE\n{lines}END\n")
       == "{plan}{supplied("ridge", 0, "A X B C D")}READY 1\nEND\n"
   })
@@ -458,16 +459,17 @@ test "with REUSE, the held edition's pieces are copied, and only the new one is 
 
 test "a group copies from its own regions and from what a GOT counts, but not from another group" {
   with_lettered_atlas(() => {
-    (got, for_ridge) = each(
+    (got, cost, for_ridge) = each(
       (
         "",
+        "1500 2",
         copied("ridge 0 1 ridge 1 0", "A")
           + supplied("ridge", 1, "X")
           + copied("ridge 2 2 ridge 1 1", "B C")
           + supplied("ridge", 4, "Y"),
       ),
-      ("GOT ridge 3 3\n", copied("ridge 3 1 ridge 1 2", "C") + supplied("ridge", 4, "Y")),
-      ("GOT ridge 3 5\n", ""),
+      ("GOT ridge 3 3\n", "1000 1", copied("ridge 3 1 ridge 1 2", "C") + supplied("ridge", 4, "Y")),
+      ("GOT ridge 3 5\n", "0 0", ""),
     )
 
     expect_reuse(
@@ -475,7 +477,7 @@ test "a group copies from its own regions and from what a GOT counts, but not fr
       "OK 2\nGROUP 1\n"
         + moved("ridge 1 3", "A X B C Y")
         + moved("valley 1 3", "Y D F", "forced ridge path 3 0")
-        + "GROUP 2\n{moved("lake 1 3", "G A Y")}",
+        + "COST {cost}\nGROUP 2\n{moved("lake 1 3", "G A Y")}COST 2000 2\n",
       for_ridge
         + copied("valley 0 1 ridge 3 4", "Y")
         + copied("valley 1 1 ridge 1 3", "D")
@@ -493,15 +495,16 @@ test "a download that was overtaken by a newer edition is reused" {
     plan = "OK 1\nGROUP 1\n{moved("ridge - 3", "A X B C Y")}"
     expect_reuse(
       "WANT ridge\nGOT ridge 2 3\n",
-      plan,
+      "{plan}COST 2000 2\n",
       "{copied("ridge 0 3 ridge 2 0", "A X B")}{supplied("ridge", 3, "C Y")}READY 1\n",
     )
 
     whole = "{supplied("ridge", 0, "A X B C Y")}READY 1\n"
     for ignored in ["GOT ridge 4 1", "GOT ridge 9 9", "GOT lake 3 3", "GOT lake 3 4"] {
-      expect_reuse("WANT ridge\n{ignored}\n", plan, whole)
+      expect_reuse("WANT ridge\n{ignored}\n", "{plan}COST 4500 5\n", whole)
     }
 
+    expect send("hiker", "PLAN\nWANT ridge\nGOT ridge 3 6\nEND\n") == "{plan}END\n"
     expect send("hiker", "UPDATE\nWANT ridge\nGOT ridge 2 6\nEND\n") == "{plan}{whole}END\n"
   })
 }
@@ -510,7 +513,7 @@ test "a piece that repeats is sent once, and a COPY doesn't read what it writes"
   with_lettered_atlas(() => {
     expect_reuse(
       "WANT sea\n",
-      "OK 1\nGROUP 1\n{moved("sea - 4", "S S S S S")}",
+      "OK 1\nGROUP 1\n{moved("sea - 4", "S S S S S")}COST 1000 1\n",
       supplied("sea", 0, "S")
         + copied("sea 1 1 sea 4 0", "S")
         + copied("sea 2 2 sea 4 0", "S S")
@@ -523,7 +526,7 @@ test "a piece that repeats is sent once, and a COPY doesn't read what it writes"
 test "with REUSE, a plan may still be empty or refused" {
   with_lettered_atlas(() => {
     expect_reuse("HAVE lake 3\nWANT lake\n", "OK 0\n", "")
-    command = "UPDATE"
+    command = each("PLAN", "UPDATE")
     expect send("hiker", "{command}\nREUSE\nHAVE ridge 3\nHAVE valley 1\nEND\n")
       == "ERR torn ridge valley path 3 0\n"
     for lines in [
@@ -535,6 +538,37 @@ test "with REUSE, a plan may still be empty or refused" {
     ] {
       expect is_closed_after("{command}\n{lines}\nEND\n", "ERR bad\n")
     }
+  })
+}
+
+test "an edition that appears during a download doesn't change what its COST promised" {
+  with_lettered_atlas(() => {
+    large = ["a", "b", "c"].map(letter => letter.repeat(65_536))
+    pieces = large.map(piece => piece[..])
+    expect send("publisher", "PUBLISH 5\nREGION moor\n{put_pieces(pieces)}END\n") == "OK\n"
+
+    request = "UPDATE\nREUSE\nWANT moor\nWANT lake\nGOT lake 6 {each(2, 3)}\nEND\n"
+    start = scenarios.write_bytes_until("slow", request, 0s, _ => true).bytes().utf8_lossy()
+    scenarios.wait(1s)
+    expect send("publisher", "PUBLISH 6\nREGION lake\n{put_letters("G A")}END\n") == "OK\n"
+
+    expect not start.contains("READY")
+    expect start + send("slow", "")
+      == "OK 2\nGROUP 1\nMOVE moor - 5 {contents(pieces)} wished\nCOST 196608 3\n"
+        + "GROUP 2\n{moved("lake - 3", "G A Y")}COST 3000 3\n"
+        + "{sent("moor", pieces)}READY 1\n{supplied("lake", 0, "G A Y")}READY 2\nEND\n"
+  })
+}
+
+test "hikers who reuse pieces at once are each told to copy only what they have" {
+  with_lettered_atlas(() => {
+    requests = ["", "HAVE ridge 1\n", "HAVE ridge 2\n", "GOT ridge 2 2\n", "GOT ridge 3 4\n"].map(
+      line => "UPDATE\nREUSE\n{line}WANT ridge\nWANT sea\nEND\n"
+    )
+    alone = requests.map(request => send("hiker", request))
+    together =
+      simulate(only: [], () => tasks.map_index(requests.size, i => send("hiker-{i}", requests[i])))
+    expect together == alone and Set.of(alone).size == requests.size
   })
 }
 

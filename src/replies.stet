@@ -5,7 +5,7 @@ import ./groups { Group, Move }
 import ./maps { Crossing, Edition, Region }
 import ./pieces { Piece }
 import ./refusal { Refusal }
-import ./reuse { Place, Source, Step }
+import ./reuse { Cost, Place, Source, Step }
 import ./state { Contents, State }
 
 pub fn listing(atlas: Atlas) -> Text {
@@ -14,8 +14,8 @@ pub fn listing(atlas: Atlas) -> Text {
   reply + "END\n"
 }
 
-// The lines that describe a plan, without an END.
-pub fn plan(state: State, holdings: Map<Region, Edition>, groups: [Group]) -> Text {
+// The lines that describe a plan, without an END. With REUSE, each group has a cost.
+pub fn plan(state: State, holdings: Map<Region, Edition>, groups: [Group], costs: [Cost]) -> Text {
   var reply = "OK {groups.size}\n"
   for at, group in groups {
     reply.add("GROUP {at + 1}\n")
@@ -23,6 +23,8 @@ pub fn plan(state: State, holdings: Map<Region, Edition>, groups: [Group]) -> Te
       contents = state.contents_of(region, move.to.edition)
       reply.add(move_line(region, holdings.get(region), move, contents))
     }
+
+    if costs.get(at) is some(cost) { reply.add("COST {cost.size} {cost.piece_count}\n") }
   }
 
   reply

@@ -21,6 +21,9 @@ pub data Place { source: Size, index: Size }
 // has a `from`, and otherwise a PIECE.
 pub data Step { to: Place, count: Size, from: Place?, checksum: Checksum }
 
+// The total size and the number of a group's PIECEs.
+pub data Cost { size: Size, piece_count: Size }
+
 // Lists the held revisions and then the others, each in the order of the group's moves. That's the
 // order in which they're searched for a piece.
 pub fn sources_of(state: State, request: Request, group: Group) -> List<Source> {
@@ -74,6 +77,18 @@ pub fn steps_for(sources: [Source], lists: [List<Checksum>]) -> List<Step> {
   }
 
   steps
+}
+
+pub fn cost_of(state: State, steps: [Step]) -> Cost {
+  var cost = Cost { size: 0, piece_count: 0 }
+  for step in steps {
+    if step.from is none {
+      cost.size += state.size_of(step.checksum)
+      cost.piece_count += 1
+    }
+  }
+
+  cost
 }
 
 // What the device has partway through an update: how many pieces of each source, and the first

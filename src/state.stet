@@ -169,6 +169,10 @@ pub fn State.pieces_of(self, region: Region, edition: Edition) -> List<Checksum>
   @piece_lists.get((region, edition)) else panic("every revision in the atlas has its pieces")
 }
 
+pub fn State.size_of(self, checksum: Checksum) -> PieceSize {
+  @piece_sizes.get(checksum) else panic("a piece that's listed has a size")
+}
+
 // The checksum is of a stored piece.
 pub fn State.piece(self, checksum: Checksum) -> Piece {
   claim if succeeds {

@@ -105,7 +105,8 @@ fn answer_request(
     }
     :plan => {
       request = read_request(edit connection)
-      send_plan(edit connection, request, make_plan(edit connection, request))
+      groups = make_plan(edit connection, request)
+      send_plan(edit connection, request, groups, find_sources(request, groups))
       connection.send("END\n")
     }
     :update => update(edit connection, read_request(edit connection))
@@ -162,8 +163,16 @@ fn make_plan(edit connection: Connection, request: Request) -> List<Group> {
   groups else fail Refusal.busy
 }
 
-fn send_plan(edit connection: Connection, request: Request, groups: [Group]) {
-  connection.send(replies.plan(database.state(), request.holdings, groups))
+// Each group's steps are worked out for its cost, and again as it's sent. So a request takes no
+// more memory than its largest group does.
+fn send_plan(
+  edit connection: Connection,
+  request: Request,
+  groups: [Group],
+  sources: [List<Source>],
+) {
+  costs = sources.map(of_group => reuse.cost_of(database.state(), find_steps(of_group)))
+  connection.send(replies.plan(database.state(), request.holdings, groups, costs))
 }
 
 // What's published never changes, so editions that appear meanwhile don't disturb a long download.
@@ -171,7 +180,7 @@ fn update(edit connection: Connection, request: Request) {
   groups = make_plan(edit connection, request)
   check_progress(request, groups)
   sources = find_sources(request, groups)
-  send_plan(edit connection, request, groups)
+  send_plan(edit connection, request, groups, sources)
   for at, group in groups {
     if request.can_reuse {
       send_steps(edit connection, sources[at])
