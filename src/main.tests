@@ -632,6 +632,42 @@ test "whichever row a request can't read, it's told ERR down, and nothing change
   })
 }
 
+test "with REUSE, a list of pieces that can't be read is ERR down only if it's needed" {
+  with_unreadable("ridge", () => {
+    for command in ["PLAN", "UPDATE"] {
+      since = checkpoint()
+      expect is_closed_after("{command}\nREUSE\nWANT ridge\nEND\n", "ERR down\n")
+      expect since.was_logged("listing the pieces of ridge, edition 1")
+    }
+
+    expect_reuse(
+      "WANT ridge\nGOT ridge 1 1\n",
+      "OK 1\nGROUP 1\nMOVE ridge - 1 {contents(["summit"])} wished\nCOST 0 0\n",
+      "READY 1\n",
+    )
+  })
+}
+
+test "a piece that can't be read can still be copied, but not sent" {
+  with_unreadable(in_summit, () => {
+    sign_in("later")
+    expect send("later", "PUBLISH 2\nREGION ridge\nPIECE {checksum_of("summit")}\nEND\n") == "OK\n"
+    move = "2 {contents(["summit"])} wished"
+    expect_reuse(
+      "HAVE ridge 1\nWANT ridge\n",
+      "OK 1\nGROUP 1\nMOVE ridge 1 {move}\nCOST 0 0\n",
+      "COPY ridge 0 1 ridge 1 0 {checksum_of(sha256.sha256("summit"))}\nREADY 1\n",
+    )
+
+    since = checkpoint()
+    expect is_closed_after(
+      "UPDATE\nREUSE\nWANT ridge\nEND\n",
+      "OK 1\nGROUP 1\nMOVE ridge - {move}\nCOST 6 1\nERR down\n",
+    )
+    expect since.was_logged("sending ridge, edition 2, index 0")
+  })
+}
+
 // ## Connections
 
 test "a malformed request closes the connection, and the lines after it aren't run" {

@@ -258,6 +258,7 @@ fn find_sources(request: Request, groups: [Group]) -> List<List<Source>> {
 }
 
 fn find_steps(sources: [Source]) -> List<Step> {
+  if not sources.any(source => source.is_unfinished()) { return [] }
   reuse.steps_for(sources, sources.map(source => read_piece_list(source.region, source.edition)))
 }
 
