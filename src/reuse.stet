@@ -14,7 +14,9 @@ pub type Role = kept | planned(held: Size?)
 // A revision of one of the group's regions. When it asks, the device has the first `count` pieces.
 pub data Source { region: Region, edition: Edition, count: Size, piece_count: Size, role: Role }
 
-pub fn Source.is_unfinished(self) -> Bool { @role is :planned(_) and @count < @piece_count }
+pub fn Source.pieces_needed(self) -> Int {
+  if @role is :planned(_) { @piece_count - @count } else { 0 }
+}
 
 // A piece, by its revision's position among the group's sources and its index in that revision.
 pub data Place { source: Size, index: Size }

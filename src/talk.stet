@@ -20,7 +20,7 @@ import ./planning { Request }
 import ./refusal { Refusal }
 import ./replies
 import ./requests
-import ./reuse { Source, Step }
+import ./reuse { Cost, Source, Step }
 import ./state { database, Draft, State }
 
 const max_line_size = 512
@@ -32,7 +32,8 @@ const lines_per_memory_check = 1_000
 // reserves its memory first, and is told `ERR busy` if that doesn't come free. A reservation lasts
 // until the connection sends, or waits for input.
 const memory_per_planned_region = 2_048  // Its part of a plan, and the lines that describe that.
-const memory_per_listed_piece = 128      // Its checksum, as it's read from disk and copied.
+const memory_per_listed_piece = 128  // Its checksum, as it's read from disk and copied.
+const memory_per_step = 128  // With REUSE, each piece that a device needs may be a step.
 
 // Borders take up to half as much memory again when they're read back at startup. So what's stored
 // may fill only half of the limit, and not the three quarters that the store would allow.
@@ -152,15 +153,24 @@ fn make_plan(edit connection: Connection, request: Request) -> List<Group> {
   )
   groups = slots.run_when_free("plans", () => max_plans_at_once, 30s, () => {
     // Regions with many neighbors can take more than was reserved, which then stops only the plan.
-    tasks.isolated(() => {
+    busy_if_stopped(() => {
       store.read_state(database.state(), state => planning.plan(state.atlas, request))
-    }) catch tasks.StopReport(report) {
-      if report.reason is :panic { panic("planning panicked") }
-      fail Refusal.busy
-    }
+    })
   })
 
   groups else fail Refusal.busy
+}
+
+fn busy_if_stopped<T: Copy + Owned>(work: concurrent fn() -> T fails Refusal | error.Error) -> T {
+  tasks.isolated(work) catch tasks.StopReport(report) {
+    if report.reason is :panic { panic("planning panicked") }
+    fail Refusal.busy
+  }
+}
+
+// Partway through a reply, the listener would reset the connection rather than say goodbye.
+fn reserve_or_refuse(edit connection: Connection, bytes: Int) {
+  connection.reserve_memory(bytes) catch :full { fail Refusal.busy }
 }
 
 // Each group's steps are worked out for its cost, and again as it's sent. So a request takes no
@@ -171,7 +181,7 @@ fn send_plan(
   groups: [Group],
   sources: [List<Source>],
 ) {
-  costs = sources.map(of_group => reuse.cost_of(database.state(), find_steps(of_group)))
+  costs = sources.map(of_group => find_cost(edit connection, of_group))
   connection.send(replies.plan(database.state(), request.holdings, groups, costs))
 }
 
@@ -209,9 +219,8 @@ fn check_progress(request: Request, groups: [Group]) {
 }
 
 fn send_pieces(edit connection: Connection, region: Region, edition: Edition, first: Size) {
-  // Partway through a reply, the listener would reset the connection rather than say goodbye.
   piece_count = database.state().contents_of(region, edition).piece_count
-  connection.reserve_memory(piece_count * memory_per_listed_piece) catch :full { fail Refusal.busy }
+  reserve_or_refuse(edit connection, piece_count * memory_per_listed_piece)
 
   checksums = read_piece_list(region, edition)
   for index in first..checksums.size {
@@ -257,13 +266,26 @@ fn find_sources(request: Request, groups: [Group]) -> List<List<Source>> {
   groups.map(group => reuse.sources_of(state, request, group))
 }
 
-fn find_steps(sources: [Source]) -> List<Step> {
-  if not sources.any(source => source.is_unfinished()) { return [] }
-  reuse.steps_for(sources, sources.map(source => read_piece_list(source.region, source.edition)))
+fn find_steps(edit connection: Connection, sources: [Source]) -> List<Step> {
+  needed = sources.sum(source => source.pieces_needed())
+  if needed == 0 { return [] }
+
+  listed = sources.sum(source => source.piece_count)
+  reserve_or_refuse(edit connection, listed * memory_per_listed_piece + needed * memory_per_step)
+  busy_if_stopped(() => {
+    lists = sources.map(source => read_piece_list(source.region, source.edition))
+    serving.yielding(() => reuse.steps_for(sources, lists))
+  })
+}
+
+fn find_cost(edit connection: Connection, sources: [Source]) -> Cost {
+  steps = find_steps(edit connection, sources)
+  state = database.state()
+  serving.yielding(() => reuse.cost_of(state, steps))
 }
 
 fn send_steps(edit connection: Connection, sources: [Source]) {
-  for step in find_steps(sources) {
+  for step in find_steps(edit connection, sources) {
     if step.from is some(from) {
       connection.send(replies.copy_line(step, from, sources))
     } else {
