@@ -7,6 +7,8 @@ import ./planning { Request }
 import ./refusal { Refusal }
 import ./state { State }
 
+part proofs/reuse
+
 // The update completes a planned revision, and only copies from the others. `held` is the position
 // of the same region's held revision among the group's sources.
 pub type Role = kept | planned(held: Size?)
@@ -31,8 +33,30 @@ pub data Cost { size: Size, piece_count: Size }
 // Lists the held revisions and then the others, each in the order of the group's moves. That's the
 // order in which they're searched for a piece.
 pub fn sources_of(state: State, request: Request, group: Group) -> List<Source> {
+  // Each source is of one of this group's regions, and counts only pieces that the device has.
+  claim if succeeds {
+    every source in result { is_on_device(state, request, group, source) }
+  }
+
+  // None is left out.
+  claim if succeeds {
+    every region, move in group {
+      has_held(state, request, result, region)
+        and has_planned_and_got(state, request, result, region, move.to.edition)
+    }
+  }
+
+  // A request is only refused for a GOT that counts too many pieces.
+  claim if fails {
+    any region, _ in group { counts_too_many(state, request, region) }
+  }
+
   var sources = List<Source>(), held = Map<Region, Size>()
   for region, _ in group {
+    invariant every other, _ in group {
+      _rest.has(other) or has_held(state, request, sources, other)
+    }
+
     edition = request.holdings.get(region) else continue
     piece_count = state.contents_of(region, edition).piece_count
     held[region] = sources.size
@@ -40,6 +64,11 @@ pub fn sources_of(state: State, request: Request, group: Group) -> List<Source> 
   }
 
   for region, move in group {
+    invariant every other, _ in group { has_held(state, request, sources, other) }
+    invariant every other, its_move in group {
+      _rest.has(other) or has_planned_and_got(state, request, sources, other, its_move.to.edition)
+    }
+
     sources.push(as_received(state, request, region, move.to.edition, :planned(held.get(region))))
 
     got = request.progress.get(region) else continue
@@ -67,14 +96,42 @@ fn as_received(
 
 // Returns the steps that complete the planned revisions. `lists` has each source's pieces.
 pub fn steps_for(sources: [Source], lists: [List<Checksum>]) -> List<Step> {
+  require lists.size == sources.size
+  require every at in 0..sources.size { sources[at].count <= lists[at].size }
+
+  // **I can make every COPY,** and **I pay only for what I lack.**
+  claim can_follow_all(sources, lists, result)
+
+  // I end up with every piece of each planned revision, and the others are left alone.
+  claim every at in 0..sources.size {
+    count_after(sources, result, at)
+      == if sources[at].role is :planned(_) { lists[at].size } else { sources[at].count }
+  }
+
   var stock = Stock { counts: List.filled(sources.size, 0) }
-  for at, source in sources { stock.add(lists, at, source.count) }
+  for at, source in sources {
+    invariant stock.is_index_of(lists)
+    invariant every other in 0..sources.size {
+      stock.counts[other] == if other < at { sources[other].count } else { 0 }
+    }
+
+    stock.add(lists, at, source.count)
+  }
 
   var steps = List<Step>()
   for at, source in sources {
+    invariant stock.is_after(sources, lists, steps) and can_follow_all(sources, lists, steps)
+    invariant stock.has_finished(sources, lists, at)
+    invariant every later in at..sources.size { stock.counts[later] == sources[later].count }
+
     :planned(held) = source.role else continue
     while stock.counts[at] < lists[at].size {
+      invariant stock.is_after(sources, lists, steps) and can_follow_all(sources, lists, steps)
+      invariant stock.has_finished(sources, lists, at)
+      invariant every later in at + 1..sources.size { stock.counts[later] == sources[later].count }
+
       step = stock.next_step(lists, at, held)
+      prove can_follow(lists, counts_after(sources, steps), step)
       stock.add(lists, at, step.count)
       steps.push(step)
     }
@@ -84,6 +141,10 @@ pub fn steps_for(sources: [Source], lists: [List<Checksum>]) -> List<Step> {
 }
 
 pub fn cost_of(state: State, steps: [Step]) -> Cost {
+  claim result.piece_count == steps.count(step => step.from is none)
+  claim result.size
+    == steps.sum(step => if step.from is none { state.stored_size(step.checksum) } else { 0 })
+
   var cost = Cost { size: 0, piece_count: 0 }
   for step in steps {
     if step.from is none {
@@ -97,21 +158,37 @@ pub fn cost_of(state: State, steps: [Step]) -> Cost {
 
 // What the device has partway through an update: how many pieces of each source, and the first
 // place at which it had each piece.
-type Stock { counts: List<Size>, first_places: Map<Checksum, Place> = Map() }
+type Stock { counts: List<Int>, first_places: Map<Checksum, Place> = Map() }
 
 // The device gains the next `count` pieces of that source.
 fn Stock.add(edit self, lists: [List<Checksum>], source: Size, count: Size) {
-  for index in @counts[source]..@counts[source] + count {
-    _ = @first_places.get_or_insert(lists[source][index], Place { source, index })
+  proved require @is_index_of(lists) and source < lists.size
+  proved require @counts[source] + count <= lists[source].size
+  claim @is_index_of(lists)
+  claim every at in 0..lists.size {
+    @counts[at] == (old @counts)[at] + if at == source { count } else { 0 }
   }
 
-  @counts[source] += count
+  for _ in 0..count {
+    invariant @is_index_of(lists)
+
+    index = @counts[source]
+    _ = @first_places.get_or_insert(lists[source][index], Place { source, index })
+    @counts[source] += 1
+  }
 }
 
 fn Stock.next_step(self, lists: [List<Checksum>], planned: Size, held: Size?) -> Step {
+  proved require @is_index_of(lists)
+    and planned < lists.size
+    and @counts[planned] < lists[planned].size
+  claim result.to.source == planned and can_follow(lists, @counts, result)
+  claim result.to.index + result.count <= lists[planned].size
+
   to = Place { source: planned, index: @counts[planned] }
   needed = lists[planned][to.index..]
-  from = if held is some(source) and lists[source].get(to.index) == some(needed[0]) {
+  from = if held is some(source)
+      and lists[source][..@counts[source]].get(to.index) == some(needed[0]) {
     Place { source, index: to.index }
   } else {
     @first_places.get(needed[0]) else return Step { to, count: 1, from: none, checksum: needed[0] }
@@ -123,6 +200,10 @@ fn Stock.next_step(self, lists: [List<Checksum>], planned: Size, held: Size?) ->
 
 // How many pieces the two lists begin with in common.
 fn shared_length(first: [Checksum], second: [Checksum]) -> Size {
+  claim result <= first.size and result <= second.size
+  claim every at in 0..result { first[at] == second[at] }
+  claim result == first.size or result == second.size or first[result] != second[result]
+
   var count: Size = 0
   while count < first.size and count < second.size and first[count] == second[count] { count += 1 }
   count

@@ -169,6 +169,13 @@ pub fn State.pieces_of(self, region: Region, edition: Edition) -> List<Checksum>
   @piece_lists.get((region, edition)) else panic("every revision in the atlas has its pieces")
 }
 
+pub spec fn State.piece_count(self, region: Region, edition: Edition) -> Size? {
+  @contents.row((region, edition))?.piece_count
+}
+
+// 0 for a piece that isn't stored.
+pub spec fn State.stored_size(self, checksum: Checksum) -> Int { @piece_sizes.row(checksum) else 0 }
+
 pub fn State.size_of(self, checksum: Checksum) -> PieceSize {
   @piece_sizes.get(checksum) else panic("a piece that's listed has a size")
 }
