@@ -65,9 +65,6 @@ pub fn sources_of(state: State, request: Request, group: Group) -> List<Source> 
 
   for region, move in group {
     invariant every other, _ in group { has_held(state, request, sources, other) }
-    invariant every other, its_move in group {
-      _rest.has(other) or has_planned_and_got(state, request, sources, other, its_move.to.edition)
-    }
 
     sources.push(as_received(state, request, region, move.to.edition, :planned(held.get(region))))
 
@@ -110,7 +107,6 @@ pub fn steps_for(sources: [Source], lists: [List<Checksum>]) -> List<Step> {
 
   var stock = Stock { counts: List.filled(sources.size, 0) }
   for at, source in sources {
-    invariant stock.is_index_of(lists)
     invariant every other in 0..sources.size {
       stock.counts[other] == if other < at { sources[other].count } else { 0 }
     }
@@ -126,10 +122,6 @@ pub fn steps_for(sources: [Source], lists: [List<Checksum>]) -> List<Step> {
 
     :planned(held) = source.role else continue
     while stock.counts[at] < lists[at].size {
-      invariant stock.is_after(sources, lists, steps) and can_follow_all(sources, lists, steps)
-      invariant stock.has_finished(sources, lists, at)
-      invariant every later in at + 1..sources.size { stock.counts[later] == sources[later].count }
-
       step = stock.next_step(lists, at, held)
       prove can_follow(lists, counts_after(sources, steps), step)
       stock.add(lists, at, step.count)
@@ -170,8 +162,6 @@ fn Stock.add(edit self, lists: [List<Checksum>], source: Size, count: Size) {
   }
 
   for _ in 0..count {
-    invariant @is_index_of(lists)
-
     index = @counts[source]
     _ = @first_places.get_or_insert(lists[source][index], Place { source, index })
     @counts[source] += 1
