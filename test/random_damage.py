@@ -5,7 +5,7 @@ import hashlib
 import random
 import shutil
 
-from support.client import Publisher, checksum
+from support.client import Client, Publisher, checksum
 from support.damage import DOWN, damage, put_padding, running, update, was_logged
 
 # Small pieces share a block of the file, so damage to one can cost its neighbors too.
@@ -86,6 +86,15 @@ def check_damaged_list(rng):
     with running() as log:
         assert update(f"WANT {region} {edition}")[2:] == [DOWN]
         assert was_logged(log, region, f"edition {edition}")
+
+        # With REUSE, it's also needed as a source.
+        for command in ("PLAN", "UPDATE"):
+            request = [command, "REUSE", f"WANT {region}"]
+            assert Client().ask(*request, f"HAVE {region} {edition}", "END") == DOWN
+            assert was_logged(log, region, f"edition {edition}")
+            assert Client().ask(*request, f"GOT {region} {edition} 1", "END") == DOWN
+            assert was_logged(log, region, f"edition {edition}")
+
         lines = [f"PIECE {checksum(piece)}" for piece in pieces]
         assert Publisher().ask(f"PUBLISH {edition}", f"REGION {region}", *lines, "END") == DOWN
 
