@@ -1,6 +1,6 @@
 # Trail Maps That Join
 
-A TCP server that updates a hiker's map regions. If a rerouted trail crosses into a neighbor that the hiker holds in an older edition, it adds that neighbor too, and says which crossing forced it. The update comes as checked pieces, in groups that can be switched on separately, so an interrupted update still leaves a joined-up map.
+A TCP server that updates a hiker's map regions. If a rerouted trail crosses into a neighbor that the hiker holds in an older edition, it adds that neighbor too, and says which crossing forced it. The update comes as checked pieces, in groups that can be switched on separately, so an interrupted update still leaves a joined-up map. A device can ask to be sent only the pieces that it lacks.
 
 ## Try it
     stet build
@@ -56,7 +56,8 @@ There's no TLS, so carry a publisher's connection over a network or a tunnel tha
 | `HAVE region edition` | The device has this switched on. List everything that it holds. |
 | `WANT region` | It wants the newest edition, whether or not it holds the region. |
 | `WANT region edition` | It wants that edition or a later one. |
-| `GOT region edition count` | It has the first `count` pieces of that edition. PLAN ignores this. |
+| `GOT region edition count` | It has the first `count` pieces of that edition. PLAN ignores this, unless there's a REUSE. |
+| `REUSE` | It will copy the pieces that it has, so send only the others (see below). |
 
 Both are answered by `OK group-count`, and for each group `GROUP number` and its moves:
 
@@ -67,7 +68,38 @@ Both are answered by `OK group-count`, and for each group `GROUP number` and its
 
 PLAN then sends `END`. UPDATE first sends each group's pieces, followed by `READY number`. A piece is `PIECE region index size checksum`, counting from 0, and then that many bytes and a LF. A region's data is its pieces, one after another. Once a group is ready, the device checks its checksums, and switches on all of its regions at once. Any groups may be switched on, in any order.
 
-**To resume,** send UPDATE again, with what the device holds now and a GOT for each region that it has pieces of. To be sure of finishing the same plan, replace the wishes with a WANT for each remaining move at its `to` edition. The server keeps no session, and never removes an edition, so that works after any delay. The first wishes may lead to other editions, whose pieces start again from 0, once a newer edition has appeared or a group has been switched on.
+**To resume,** send UPDATE again, with what the device holds now and a GOT for each region that it has pieces of. To be sure of finishing the same plan, replace the wishes with a WANT for each remaining move at its `to` edition. The server keeps no session, and never removes an edition, so that works after any delay. The first wishes may lead to other editions, once a newer edition has appeared or a group has been switched on. Without REUSE, their pieces start again from 0.
+
+### Sending only what the device lacks
+Say that ridge's edition 1 has the pieces A B C D, and edition 2 has A X B C D. X has 500 bytes, and the others 1,000. An UPDATE with `HAVE ridge 1`, `WANT ridge 2` and `REUSE` gets:
+
+    OK 1
+    GROUP 1
+    MOVE ridge 1 2 4500 5 db2d7ce4… wished
+    COST 500 1
+    COPY ridge 0 1 ridge 1 0 b79d5c5d…
+    PIECE ridge 1 500 ff915085…
+    XXXXX…
+    COPY ridge 2 3 ridge 1 1 7d725115…
+    READY 1
+    END
+
+REUSE doesn't change the groups or the moves, and adds two kinds of line:
+- `COST bytes piece-count` follows each group's moves, in a PLAN too. It's the total size and the number of the PIECEs that an UPDATE with the same lines sends for that group.
+- `COPY region index count from-region from-edition from-index checksum` tells the device to copy `count` pieces, starting at `from-index` of that revision, to `index` onward. The checksum is made as a MOVE's is, over just those pieces. Copied pieces count toward a later GOT, like sent ones.
+
+Each group is worked out alone, so it never copies from another. Its *sources* are, in this order:
+1. The held editions of its regions.
+2. The pieces that GOT lines count for its regions, even of an edition that isn't the planned one.
+3. The pieces that this reply has already sent or copied for it.
+
+Within each kind, they go in the order of the moves, and then by index. A piece comes as a PIECE only if no source has it. Otherwise a COPY starts at the same index of the region's held edition if the piece is there, or else at the first source that has it. It goes on for as long as that revision's next piece is the next one needed, and was a source before this line.
+
+**Until a group is switched on, the device has to keep all of its sources unchanged,** and know where each of their pieces begins and ends. So it builds the new editions beside the held ones, and keeps a finished region's old edition and the pieces of an overtaken download, since a later region may copy from them. It may switch on or throw away any other group.
+
+**If a COPY fails its checksum,** the device's own pieces are damaged. It can resume without REUSE, with GOTs that count only the sound pieces before that COPY, and is then sent all the rest.
+
+A GOT is ignored if its region doesn't move, or its revision was never published. With REUSE, any other that counts more pieces than its revision has is `ERR bad`, before any of the plan is sent.
 
 ### Publishers
 Each of these is answered by `OK`. A PUT or a PUBLISH is on disk by then, and is safe to send again.
@@ -91,12 +123,16 @@ Each of these is answered by `OK`. A PUT or a PUBLISH is on disk by then, and is
 
 The limits are 10,000 regions, 1,000 crossings and 65,536 pieces in a revision, 64 KiB in a piece, 512 bytes in a line, and 250,000 lines between a command and its END. A request has two minutes to arrive, and a client that's silent or stops reading for a minute is dropped.
 
+With REUSE, the server sets aside 128 bytes of memory for each piece of a group's held, GOT and planned revisions, and 128 more for each that's still to come. That's 24 MiB for a held region of 65,536 pieces. It does that for one group at a time, and says `ERR busy` if there's no room.
+
 Every revision's borders stay in memory, at 100 to 400 bytes for each crossing and each region. Once they and the store's caches would fill half of the memory limit, which is `STET_MEMORY` or else the machine's, a new piece or edition gets `ERR busy`, and the log says to raise the limit. The rest is needed to serve hikers and to start again.
 
 ## Damage and backups
 If a piece is damaged on disk, a hiker's UPDATE ends with `ERR down` at that piece, and a PUT of it is `ERR down`. The log gives its checksum, and for an UPDATE, where it belongs:
 
     the store failed: sending ridge, edition 1, index 1: reading piece "c0f34b10…": saved rows can't be read because they're damaged
+
+A piece that the device is told to copy isn't read, so that damage doesn't matter to it. With REUSE, a damaged list of pieces is `ERR down` in a PLAN too, even if it's only a source's.
 
 A PUT doesn't mend it, and the cure is a backup. Small pieces that are stored next to it may be lost with it, and the store warns that a damaged file will in time stop writes. Some damage keeps the server from starting, with exit code 4.
 
@@ -125,6 +161,11 @@ A PUT doesn't mend it, and the cure is a backup. Small pieces that are stored ne
 - Given the memory and time, a plan is made exactly when the holdings are published and joined, and each wish is for something that's published.
 - Planning ends, and doesn't panic unless the store's own tables are damaged. That says nothing of its time or memory.
 
+**Proved of REUSE,** for one group (src/reuse.stet):
+- Its sources are revisions of its own regions, and count only pieces that the request says the device has. No piece of those regions' held editions is left out, nor any that a GOT counts for a published edition of theirs. Finding the sources fails only if a GOT counts too many pieces.
+- Given the sources' lists of pieces, the steps complete each planned revision in order. Each COPY names pieces that the device has before that line, with the same checksums as the ones that it needs. Each PIECE is the one that it needs, and is among none of the sources.
+- A cost is the total size and the number of the PIECEs in a list of steps.
+
 **Proved of every change to the saved data** (`State.rules` in src/state.stet):
 - The atlas stays joined as of each of its editions, and knows each region's newest. The proofs above rely on this.
 - No piece or revision is changed or removed, and no revision is added to an earlier edition. These are also checked as each change runs.
@@ -141,6 +182,7 @@ The proofs take the store's and the token library's word for what they do. They 
 **Only tested:**
 - Reading requests and writing replies, including a MOVE's size and checksum, the crossing that `ERR torn` names, and that the pieces sent are the planned revision's.
 - No group could be split. If no border has ever gone back to crossings that it had before, no other plan moves fewer regions or moves any less far. These are compared with an exhaustive search on random histories, in which a region may be published late or never. If a border has gone back, a plan sometimes moves more than it needs to (NOTES.md).
+- With REUSE, that the lists which are read are the sources', that the steps behind a COST are the ones that are sent, a COPY's checksum, and where it starts and ends. The steps are compared with a slow model on random groups, and test/largest_reuse.py runs revisions of 65,536 pieces while others are served.
 - Resuming sends just the missing pieces, and the order of a request's lines doesn't change the editions that are planned.
 - A piece that's PUT is stored. A valid edition is accepted if there's room, and survives crashes and disk faults whole or not at all. A server that has no more room still serves hikers, and starts again. Clients that act at once don't disturb each other.
 - A piece or a list of pieces that's damaged on disk gets `ERR down`, and the log names it. test/damaged_piece.py takes a backup and restores it with the commands above.
@@ -149,4 +191,4 @@ The proofs take the store's and the token library's word for what they do. They 
 - A large request that finds the server short of memory, or gets no turn at planning in 30 s, is told `ERR busy`. Hundreds of unfinished downloads or short requests can still fill a small server's memory, and some clients are then reset with no reply.
 
 ## The code
-In src/, maps.stet defines a joined map, and atlas.stet and state.stet keep what's published. planning.stet makes a plan in two steps: mending.stet chooses editions that join, and groups.stet divides the moves and explains them. talk.stet handles a connection, with requests.stet and replies.stet. src/proofs/ has the lemmas about the atlas and plans. test/interrupted.py has a small device that resumes.
+In src/, maps.stet defines a joined map, and atlas.stet and state.stet keep what's published. planning.stet makes a plan in two steps: mending.stet chooses editions that join, and groups.stet divides the moves and explains them. reuse.stet works out what a device can copy. talk.stet handles a connection, with requests.stet and replies.stet. src/proofs/ has the lemmas about the atlas and plans, and the terms of reuse.stet's claims. test/interrupted.py has a small device that resumes, and test/reusing.py has one that copies.
