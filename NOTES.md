@@ -1,7 +1,7 @@
 # Notes
 
 ## Open questions
-- **Should a region be allowed two GOTs with REUSE?** A download that's overtaken, and then interrupted again, leaves a device with pieces of two editions that it hasn't switched on. A request still takes only one GOT for a region, so the device has to choose, and may be sent pieces that it has in the other. It avoids that by finishing the first plan, as README.md describes.
+- **Should a group copy from a neighbor that another group of the same plan moves?** The ticket on neighbors makes no exception for one, but rule 9 rules it out: once that other group is switched on, the neighbor's held edition is gone. So such a neighbor is no source, and the pieces that only it has are sent. To copy them, devices would have to keep old editions until the whole update is done. A device can get the saving today by updating one group, and then asking for the next.
 
 ## Rules that must always hold
 1. **My trails join.** Whichever groups of an update I have switched on, all neighboring regions on my device agree about their shared crossings.
@@ -13,14 +13,15 @@
 7. **What's published stays.** An edition appears whole or not at all, only if it joins up, and never changes afterward.
 8. **OK means that it's there.** If my PUT is answered `OK`, the server has a sound copy of that piece at that moment.
 9. **I can make every COPY.** Whichever other groups I've switched on or thrown away, each COPY names pieces that are on my device, and I end up with exactly the publisher's bytes.
-10. **I pay only for what I lack.** With REUSE, I'm never sent a piece that's among its group's sources, and COST is exactly what I'm sent.
+10. **I pay only for what I lack.** With REUSE, I'm never sent a piece that's among its group's sources, and COST is exactly what I'm sent. It's never more than it would be if the group's neighbors weren't sources.
+11. **I can list my regions in any order.** The order of my HAVE lines doesn't change a plan, and with REUSE it changes nothing in the reply.
 
 ## Other rules
 - Anyone may read maps. Publishing takes a token.
 - Any of an update's groups may be switched on, in any order.
 - A forced neighbor moves to the edition that mends the border and upsets the fewest of its other borders, and the oldest of those. The choice looks only at that region's own borders. If working out one plan moves a region more than eight times, it then just takes the oldest edition that mends the border. That bounds a plan's work without refusing any request, and only matters where a border was changed back.
 - If the device's map is torn before the update, the request is refused, and the reply names the crossing. The device can drop one of the two regions, and wish for it again.
-- Two regions are neighbors if either lists a crossing to the other. A trail that's renamed counts as a changed crossing.
+- In planning, two regions are neighbors if either lists a crossing to the other. A trail that's renamed counts as a changed crossing.
 - A crossing may lead to a region that hasn't been published. That region has to meet it when it is.
 - A region that the device neither holds nor wishes for is never added, and a mismatch isn't followed through it.
 - A wish for the held edition or an older one moves nothing. If another wish forces that region, it's reported as forced.
@@ -28,7 +29,9 @@
 - Without REUSE, a region that moves is sent whole, even if it shares pieces with the held edition.
 - Without REUSE, a GOT for an edition that isn't in the plan is ignored. In an UPDATE, one that counts more pieces than the planned edition has is `ERR bad`.
 - With REUSE, a GOT is ignored if its region doesn't move, or its revision hadn't been published when the plan was made. Any other that counts more pieces than its revision has is `ERR bad`, in a PLAN too. `ERR torn` and `ERR unknown` come before that.
-- With REUSE, a group needs the lists of pieces of its planned editions and of its sources. It needs none if its GOTs leave nothing to send or copy, and a GOT of 0 pieces is no source.
+- With REUSE, a held region is a source for a group that it's not in only if one of the group's planned editions lists a crossing to it, and no group of the plan moves it.
+- If several HAVE lines could be blamed for `ERR torn` or `ERR unknown`, the reply names the first by name with REUSE, and the first in the request without it.
+- With REUSE, a group needs the lists of pieces of its planned editions and of its sources, even of a neighbor that it copies nothing from. It needs none if its GOTs leave nothing to send or copy, and a GOT of 0 pieces is no source.
 - A request may name a region only once in each kind of line. A PUBLISH needs at least one region, but a region may have no pieces.
 - A PUBLISH of an existing edition is `OK` if that edition has each of its regions exactly as sent, and otherwise `ERR edition`.
 - A request of 1,000 lines or more is told `ERR busy` at once if clients are using half of their room. That's three quarters of the memory limit, less the stored data.
@@ -40,5 +43,6 @@
 
 ### Limits that the owner has accepted
 - After a detour is undone, a plan may have a region too many. The map still joins. Say that a, b and c all border one another, and d borders c. Edition 2 reroutes a–c and detours b–c, edition 3 reroutes a–b, and edition 4 undoes the detour and reroutes c–d. A device at edition 1 that wishes for a is sent all four, though a 3, b 3 and c 2 would join.
+- A request takes one GOT for a region. A device with pieces of two unfinished editions names just one, and may be sent pieces that it has in the other.
 - A client has no quota, for plans or for memory. Enough unfinished downloads or requests make every request of 1,000 lines or more `ERR busy`, a publisher's too, while small updates go on.
 - Old borders stay in memory for good, so publishing stops once they fill half of it, until the limit is raised.
