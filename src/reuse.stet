@@ -1,7 +1,7 @@
 // Works out which of a group's pieces a device can copy from those that it has, and which have to
 // be sent. Each group is worked out alone, since the device may switch on or throw away any other.
 import ./groups { Group }
-import ./maps { Edition, Region }
+import ./maps { Edition, Editions, Region }
 import ./pieces { Checksum }
 import ./planning { Request }
 import ./refusal { Refusal }
@@ -13,7 +13,8 @@ part proofs/reuse
 // of the same region's held revision among the group's sources.
 pub type Role = kept | planned(held: Size?)
 
-// A revision of one of the group's regions. When it asks, the device has the first `count` pieces.
+// A revision of one of the group's regions, or of a neighbor. When it asks, the device has the
+// first `count` pieces.
 pub data Source { region: Region, edition: Edition, count: Size, piece_count: Size, role: Role }
 
 pub fn Source.pieces_needed(self) -> Int {
@@ -30,8 +31,8 @@ pub data Step { to: Place, count: Size, from: Place?, checksum: Checksum }
 // The total size and the number of a group's PIECEs.
 pub data Cost { size: Size, piece_count: Size }
 
-// Lists the held revisions and then the others, each in the order of the group's moves. That's the
-// order in which they're searched for a piece.
+// Lists the group's own sources: the held revisions and then the others, each in the order of the
+// group's moves. That's the order in which they're searched for a piece.
 pub fn sources_of(state: State, request: Request, group: Group) -> List<Source> {
   // Each source is of one of this group's regions, and counts only pieces that the device has.
   claim if succeeds {
@@ -58,9 +59,8 @@ pub fn sources_of(state: State, request: Request, group: Group) -> List<Source> 
     }
 
     edition = request.holdings.get(region) else continue
-    piece_count = state.contents_of(region, edition).piece_count
     held[region] = sources.size
-    sources.push(Source { region, edition, count: piece_count, piece_count, role: :kept })
+    sources.push(as_held(state, region, edition))
   }
 
   for region, move in group {
@@ -75,6 +75,35 @@ pub fn sources_of(state: State, request: Request, group: Group) -> List<Source> 
   }
 
   sources
+}
+
+// Returns the holdings that no group moves. Only these can be another group's sources, since a held
+// edition is gone once its own group is switched on.
+pub fn staying_editions(holdings: Editions, groups: [Group]) -> Editions {
+  var staying = copy holdings
+  for group in groups {
+    for region, _ in group { staying.swap_remove(region) }
+  }
+
+  staying
+}
+
+// Lists, by name, the staying regions that the group's planned revisions have crossings to. They're
+// searched after the group's own sources.
+pub fn neighbors_of(state: State, staying: Editions, group: Group) -> List<Source> {
+  var neighbors = Set<Region>()
+  for _, move in group {
+    for neighbor, _ in move.to.borders.value {
+      if staying.has(neighbor) { neighbors.add(neighbor) }
+    }
+  }
+
+  neighbors.keys().sorted().map(neighbor => as_held(state, neighbor, staying[neighbor]))
+}
+
+fn as_held(state: State, region: Region, edition: Edition) -> Source {
+  piece_count = state.contents_of(region, edition).piece_count
+  Source { region, edition, count: piece_count, piece_count, role: :kept }
 }
 
 // A device that claims more pieces than there are is confused, and mustn't be told to copy them.

@@ -4,9 +4,13 @@ import sha256
 import ./groups { Move }
 import ./pieces { Piece }
 import ./planning { Progress }
+import ./samples
 import ./state { Draft }
 
 const regions: List<Region> = ["a", "b", "c", "d"]
+
+// Trails cross these borders in edition 3, and the earlier editions have only the first few.
+const trails: List<(Region, Region)> = [("b", "d"), ("b", "c"), ("a", "b"), ("a", "d")]
 
 // Each region's pieces in each of its editions. A letter stands for a piece.
 type Lists = Map<(Region, Edition), List<u8>>
@@ -27,6 +31,12 @@ fn random_lists(edit rng: random.Rng) -> Lists {
   lists
 }
 
+fn bordering(region: Region, edition: Edition) -> List<Region> {
+  trails[..1 + edition].filter_map(((a, b)) => {
+    if a == region { some(b) } else if b == region { some(a) } else { none }
+  })
+}
+
 fn published(lists: Lists) -> State {
   var state = State()
   for letter in lists.values().join([]) {
@@ -36,7 +46,9 @@ fn published(lists: Lists) -> State {
 
   for edition in 1..=3 {
     state.publish(edition, Map.of(regions, region => {
-      (region, Draft { pieces: lists[(region, edition)].map(letter => sha256.sha256([letter])) })
+      borders = samples.borders_of(bordering(region, edition).map(neighbor => (neighbor, 1)))
+      pieces = lists[(region, edition)].map(letter => sha256.sha256([letter]))
+      (region, Draft { borders, pieces })
     }))
   }
 
@@ -65,6 +77,19 @@ fn random_update(edit rng: random.Rng, state: State, lists: Lists) -> (Request, 
   (request, group)
 }
 
+// The rest of the plan moves some of the regions that are outside the group, each by itself.
+fn random_plan(edit rng: random.Rng, state: State, group: Group) -> List<Group> {
+  var plan: List<Group> = [group]
+  for region in regions {
+    if group.has(region) or rng.below(3) > 0 { continue }
+    to = state.atlas.revision(region, 3) else panic("it's published")
+    plan.push(Map.of_pairs([(region, Move { to, reason: :wished })]))
+  }
+
+  rng.shuffle(edit plan)
+  plan
+}
+
 fn spots(region: Region, edition: Edition, count: Size) -> List<Spot> {
   List.filled_by(count, index => Spot { region, edition, index })
 }
@@ -73,7 +98,7 @@ fn letter_at(lists: Lists, spot: Spot) -> u8? { lists[(spot.region, spot.edition
 
 fn Spot.after(self, count: Size) -> Spot { Spot { ..self, index: @index + count } }
 
-fn modeled_lines(lists: Lists, request: Request, group: Group) -> List<Line> {
+fn modeled_lines(lists: Lists, request: Request, plan: [Group], group: Group) -> List<Line> {
   var sources = List<Spot>(), lines = List<Line>()
   for region, _ in group {
     if request.holdings.get(region) is some(held) {
@@ -84,6 +109,14 @@ fn modeled_lines(lists: Lists, request: Request, group: Group) -> List<Line> {
   for region, _ in group {
     if request.progress.get(region) is some(got) and lists.has((region, got.edition)) {
       sources.append(spots(region, got.edition, got.piece_count))
+    }
+  }
+
+  for neighbor in regions {
+    if request.holdings.get(neighbor) is some(held)
+        and group.any((region, move) => bordering(region, move.to.edition).has(neighbor))
+        and not plan.any(other => other.has(neighbor)) {
+      sources.append(spots(neighbor, held, lists[(neighbor, held)].size))
     }
   }
 
@@ -124,22 +157,42 @@ fn spot_of(sources: [Source], place: Place) -> Spot {
   Spot { region: source.region, edition: source.edition, index: place.index }
 }
 
+fn steps_from(state: State, sources: [Source]) -> List<Step> {
+  steps_for(sources, sources.map(it => state.pieces_of(it.region, it.edition)))
+}
+
 test "a group's steps are the model's" (seed: u64) {
   var rng = random.new(seed)
   lists = random_lists(edit rng)
   state = published(lists)
   for _ in 0..20 {
     (request, group) = random_update(edit rng, state, lists)
-    sources = sources_of(state, request, group)
-    steps = steps_for(sources, sources.map(it => state.pieces_of(it.region, it.edition)))
-    lines = steps.map(step => Line {
+    plan = random_plan(edit rng, state, group)
+    staying = staying_editions(request.holdings, plan)
+    sources = sources_of(state, request, group) + neighbors_of(state, staying, group)
+    lines = steps_from(state, sources).map(step => Line {
       to: spot_of(sources, step.to),
       count: step.count,
       from: step.from.map(from => spot_of(sources, from)),
       checksum: step.checksum,
     })
 
-    expect lines == modeled_lines(lists, request, group)
+    expect lines == modeled_lines(lists, request, plan, group)
+  }
+}
+
+test "neighbors only ever take PIECEs away" (seed: u64) {
+  var rng = random.new(seed)
+  lists = random_lists(edit rng)
+  state = published(lists)
+  for _ in 0..20 {
+    (request, group) = random_update(edit rng, state, lists)
+    own = sources_of(state, request, group)
+    neighbors = neighbors_of(state, staying_editions(request.holdings, [group]), group)
+    alone = steps_from(state, own)
+    for step in steps_from(state, own + neighbors) {
+      expect step.from is not none or alone.has(step)
+    }
   }
 }
 
