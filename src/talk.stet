@@ -14,7 +14,7 @@ import server/saved_state
 import server/slots
 import server/store
 import ./groups { Group }
-import ./maps { Edition, Region }
+import ./maps { Edition, Editions, Region }
 import ./pieces { Checksum, Piece, PieceSize }
 import ./planning { Request }
 import ./refusal { Refusal }
@@ -175,13 +175,11 @@ fn reserve_or_refuse(edit connection: Connection, bytes: Int) {
 
 // Each group's steps are worked out for its cost, and again as it's sent. So a request takes no
 // more memory than its largest group does.
-fn send_plan(
-  edit connection: Connection,
-  request: Request,
-  groups: [Group],
-  sources: [List<Source>],
-) {
-  costs = sources.map(of_group => find_cost(edit connection, of_group))
+fn send_plan(edit connection: Connection, request: Request, groups: [Group], sources: PlanSources) {
+  costs = List.filled_by(sources.own.size, at => {
+    find_cost(edit connection, sources.of_group(groups, at))
+  })
+
   connection.send(replies.plan(database.state(), request.holdings, groups, costs))
 }
 
@@ -193,7 +191,7 @@ fn update(edit connection: Connection, request: Request) {
   send_plan(edit connection, request, groups, sources)
   for at, group in groups {
     if request.can_reuse {
-      send_steps(edit connection, sources[at])
+      send_steps(edit connection, sources.of_group(groups, at))
     } else {
       for region, move in group {
         received = request.pieces_received(region, move.to.edition)
@@ -258,12 +256,26 @@ fn read_piece(checksum: Checksum) -> Piece {
 
 // ## Reusing pieces
 
-// Returns each group's sources, or an empty list without REUSE. They're found only once, since an
-// edition that appears during the download could make another GOT count.
-fn find_sources(request: Request, groups: [Group]) -> List<List<Source>> {
-  if not request.can_reuse { return [] }
+// Each group's own sources, and the holdings that may be its neighbors. It's empty without REUSE.
+data PlanSources { own: List<List<Source>> = [], staying: Editions = Map() }
+
+// They're found only once, since an edition that appears during the download could make another GOT
+// count.
+fn find_sources(request: Request, groups: [Group]) -> PlanSources {
+  if not request.can_reuse { return PlanSources {} }
   state = database.state()
-  groups.map(group => reuse.sources_of(state, request, group))
+  PlanSources {
+    own: groups.map(group => reuse.sources_of(state, request, group)),
+    staying: reuse.staying_editions(request.holdings, groups),
+  }
+}
+
+// Thousands of groups may have the same neighbors, so those are listed for one group at a time.
+fn PlanSources.of_group(self, groups: [Group], at: Size) -> List<Source> {
+  state = database.state()
+  busy_if_stopped(() => {
+    @own[at] + serving.yielding(() => reuse.neighbors_of(state, @staying, groups[at]))
+  })
 }
 
 fn find_steps(edit connection: Connection, sources: [Source]) -> List<Step> {

@@ -9,6 +9,7 @@ from support.client import Client, Publisher, checksum, server
 # A trail joins the two regions of each pair, so they may have to move together.
 PAIRS = [("ridge", "valley"), ("coast", "moor")]
 REGIONS = [region for pair in PAIRS for region in pair]
+NEIGHBOR = dict(PAIRS) | {b: a for a, b in PAIRS}
 
 rng = random.Random(1)
 POOL = [rng.randbytes(rng.randint(1, 300)) for _ in range(40)]
@@ -43,6 +44,7 @@ class Device:
         self.held = {}  # Each region's edition.
         self.got = {}  # The edition that each region's GOT is for.
         self.pieces = {}  # By region and edition.
+        self.copies_from_neighbors = 0
 
     def request(self, command):
         return [
@@ -73,27 +75,30 @@ class Device:
                 case ["COST", size, count]:
                     costs.append((int(size), int(count)))
 
-        steps = iter(reply[len(plan) :])
+        steps, staying = iter(reply[len(plan) :]), set(self.held).difference(*groups)
         for group, cost in zip(groups, costs, strict=True):
+            neighbors = {(r, self.held[r]) for r in staying if NEIGHBOR[r] in group}
             sent = []
             while (words := next(steps))[0] != "READY":
                 if line_limit == 0:
                     return self.drop_unlisted_pieces()
                 line_limit -= 1
-                sent += self.follow(words, group)
+                sent += self.follow(words, group, neighbors)
             assert cost == (sum(map(len, sent)), len(sent))
             self.finish(atlas, group)
 
-    def follow(self, words, group):
+    def follow(self, words, group, neighbors):
         """Follows a PIECE or a COPY, and returns the pieces that were sent with it."""
         kind, region, index, *rest = words
         if kind == "PIECE":
             new = rest
-            for (other, _), pieces in self.pieces.items():
-                assert other not in group or new[0] not in pieces, "the device had this piece"
+            for (other, edition), pieces in self.pieces.items():
+                if other in group or (other, edition) in neighbors:
+                    assert new[0] not in pieces, "the device had this piece"
         else:
             count, origin, edition, first, expected = rest
-            assert origin in group
+            assert origin in group or (origin, int(edition)) in neighbors
+            self.copies_from_neighbors += origin not in group
             new = self.pieces[origin, int(edition)][int(first) :][: int(count)]
             assert len(new) == int(count) > 0 and checksum_of_list(new) == expected
 
@@ -130,3 +135,5 @@ with server():
 
     while device.held != dict.fromkeys(REGIONS, atlas.edition):
         device.update(atlas, line_limit=16)
+
+    assert device.copies_from_neighbors > 0
