@@ -718,6 +718,23 @@ test "a neighbor that another group moves is no source, until that group has bee
   })
 }
 
+test "with REUSE, even a refusal is the same in whatever order the holdings are listed" {
+  with_neighbors(() => {
+    (first, second, for_first, for_second) = each(
+      ("ridge 3", "valley 1", "torn ridge valley path 3 0", "torn valley ridge path 1 0"),
+      ("col 2", "moor 1", "unknown col 2", "unknown moor 1"),
+    )
+
+    in_order = "HAVE {first}\nHAVE {second}\nEND\n"
+    reversed = "HAVE {second}\nHAVE {first}\nEND\n"
+    for command in ["PLAN", "UPDATE"] {
+      expect send("hiker", "{command}\nREUSE\n{in_order}") == "ERR {for_first}\n"
+      expect send("hiker", "{command}\nREUSE\n{reversed}") == "ERR {for_first}\n"
+      expect send("hiker", "{command}\n{reversed}") == "ERR {for_second}\n"
+    }
+  })
+}
+
 // ## A disk that can't be read
 
 // A piece's key is its checksum, and these are two bytes of each.

@@ -143,6 +143,13 @@ fn has_room_to_read() -> Bool {
 fn read_request(edit connection: Connection) -> Request {
   var request = Request {}
   read_lines(edit connection, line => requests.add_device_line(edit request, line))
+
+  // A refusal names the first holding that's at fault, and with REUSE their order mustn't matter.
+  if request.can_reuse {
+    by_name = request.holdings.keys().sorted()
+    request.holdings = Map.of(by_name, region => (region, request.holdings[region]))
+  }
+
   request
 }
 
