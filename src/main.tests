@@ -753,7 +753,8 @@ fn serve_from_slow_disk() {
 }
 
 // Publishes edition 1, whose ridge is the piece "summit", and then makes those rows unreadable.
-fn with_unreadable(key_part: Str, scenario: fn()) {
+// `more` is any further lines of that edition.
+fn with_unreadable(key_part: Str, scenario: fn(), more: Str = "") {
   scenarios.run(
     () => {
       serve_from_slow_disk() catch _ { return 1 }
@@ -762,7 +763,8 @@ fn with_unreadable(key_part: Str, scenario: fn()) {
     settings: ["--listen", "127.0.0.1:8090", "PUBLISHERS=survey:{token}"],
     () => {
       sign_in("publisher")
-      expect send("publisher", "PUBLISH 1\nREGION ridge\n{put_pieces(["summit"])}END\n") == "OK\n"
+      ridge = "REGION ridge\n{put_pieces(["summit"])}"
+      expect send("publisher", "PUBLISH 1\n{ridge}{more}END\n") == "OK\n"
       scenarios.kill()
       scenarios.start(["UNREADABLE={key_part}"])
       scenario()
@@ -809,6 +811,26 @@ test "with REUSE, a list of pieces that can't be read is ERR down only if it's n
       "READY 1\n",
     )
   })
+}
+
+test "a held region's list of pieces is needed only by a neighbor that has something to get" {
+  piece = "PIECE {checksum_of("summit")}\n"
+  more = "CROSS valley path 1 0\nREGION valley\nCROSS ridge path 1 0\n{piece}REGION lake\n{piece}"
+  with_unreadable("ridge", () => {
+    for command in ["PLAN", "UPDATE"] {
+      since = checkpoint()
+      expect is_closed_after("{command}\nREUSE\nHAVE ridge 1\nWANT valley\nEND\n", "ERR down\n")
+      expect since.was_logged("listing the pieces of ridge, edition 1")
+    }
+
+    move = "- 1 {contents(["summit"])} wished\n"
+    expect_one_group("HAVE ridge 1\nWANT valley\nGOT valley 1 1\n", "MOVE valley {move}", "0 0", "")
+    expect_one_group("HAVE ridge 1\nWANT lake\n", "MOVE lake {move}", "6 1", sent("lake", [
+      "summit",
+    ]))
+    expect send("hiker", "UPDATE\nHAVE ridge 1\nWANT valley\nEND\n")
+      == "OK 1\nGROUP 1\nMOVE valley {move}{sent("valley", ["summit"])}READY 1\nEND\n"
+  }, more)
 }
 
 test "a piece that can't be read can still be copied, but not sent" {
