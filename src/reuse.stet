@@ -1,7 +1,7 @@
 // Works out which of a group's pieces a device can copy from those that it has, and which have to
 // be sent. Each group is worked out alone, since the device may switch on or throw away any other.
 import ./groups { Group }
-import ./maps { Edition, Editions, Region }
+import ./maps { Edition, Editions, Region, Revision }
 import ./pieces { Checksum }
 import ./planning { Request }
 import ./refusal { Refusal }
@@ -80,6 +80,16 @@ pub fn sources_of(state: State, request: Request, group: Group) -> List<Source> 
 // Returns the holdings that no group moves. Only these can be another group's sources, since a held
 // edition is gone once its own group is switched on.
 pub fn staying_editions(holdings: Editions, groups: [Group]) -> Editions {
+  // **I can make every COPY:** I still hold each of these, whichever groups I switch on.
+  claim every region, edition in result {
+    holdings.get(region) == some(edition) and every group in groups { not group.has(region) }
+  }
+
+  // None is left out.
+  claim every region, _ in holdings {
+    result.has(region) or any group in groups { group.has(region) }
+  }
+
   var staying = copy holdings
   for group in groups {
     for region, _ in group { staying.swap_remove(region) }
@@ -91,14 +101,49 @@ pub fn staying_editions(holdings: Editions, groups: [Group]) -> Editions {
 // Lists, by name, the staying regions that the group's planned revisions have crossings to. They're
 // searched after the group's own sources.
 pub fn neighbors_of(state: State, staying: Editions, group: Group) -> List<Source> {
-  var neighbors = Set<Region>()
-  for _, move in group {
-    for neighbor, _ in move.to.borders.value {
-      if staying.has(neighbor) { neighbors.add(neighbor) }
+  // Each is the whole of a staying neighbor's held revision, and is only copied from.
+  claim every source in result {
+    staying.get(source.region) == some(source.edition)
+      and leads_to(group, source.region)
+      and source.role is :kept
+      and source.count == source.piece_count
+      and state.piece_count(source.region, source.edition) == some(source.count)
+  }
+
+  // None is left out.
+  claim every region, _ in staying {
+    if leads_to(group, region) {
+      any source in result { source.region == region }
     }
   }
 
+  claim every at in 1..result.size { result[at - 1].region <= result[at].region }
+
+  var neighbors = Set<Region>()
+  for _, move in group {
+    invariant every region in neighbors { staying.has(region) and leads_to(group, region) }
+    invariant every member, done in group {
+      _rest.has(member) or every region, _ in done.to.borders.value {
+        if staying.has(region) { neighbors.has(region) }
+      }
+    }
+
+    add_staying(edit neighbors, staying, move.to)
+  }
+
   neighbors.keys().sorted().map(neighbor => as_held(state, neighbor, staying[neighbor]))
+}
+
+fn add_staying(edit neighbors: Set<Region>, staying: Editions, planned: Revision) {
+  claim every region: Region {
+    neighbors.has(region)
+      == ((old neighbors).has(region)
+        or (staying.has(region) and planned.borders.value.has(region)))
+  }
+
+  for neighbor, _ in planned.borders.value {
+    if staying.has(neighbor) { neighbors.add(neighbor) }
+  }
 }
 
 fn as_held(state: State, region: Region, edition: Edition) -> Source {

@@ -44,6 +44,11 @@ spec fn has_planned_and_got(
         }
 }
 
+// One of the group's planned revisions has a border with the region.
+spec fn leads_to(group: Group, region: Region) -> Bool {
+  any _, move in group { move.to.borders.value.has(region) }
+}
+
 spec fn counts_too_many(state: State, request: Request, region: Region) -> Bool {
   request.progress.get(region) is some(got)
     and state.piece_count(region, got.edition) is some(piece_count)
