@@ -68,7 +68,7 @@ Both are answered by `OK group-count`, and for each group `GROUP number` and its
 
 PLAN then sends `END`. UPDATE first sends each group's pieces, followed by `READY number`. A piece is `PIECE region index size checksum`, counting from 0, and then that many bytes and a LF. A region's data is its pieces, one after another. Once a group is ready, the device checks its checksums, and switches on all of its regions at once. Any groups may be switched on, in any order.
 
-**To resume,** send UPDATE again, with what the device holds now and a GOT for each region that it has pieces of. To be sure of finishing the same plan, replace the wishes with a WANT for each remaining move at its `to` edition. The server keeps no session, and never removes an edition, so that works after any delay. The first wishes may lead to other editions, once a newer edition has appeared or a group has been switched on. Without REUSE, their pieces start again from 0.
+**To resume,** send UPDATE again, with what the device holds now and a GOT for each region that it has pieces of. A request takes one GOT for a region, so a device with pieces of two unfinished editions names just one. To be sure of finishing the same plan, replace the wishes with a WANT for each remaining move at its `to` edition. The server keeps no session, and never removes an edition, so that works after any delay. The first wishes may lead to other editions, once a newer edition has appeared or a group has been switched on. Without REUSE, their pieces start again from 0.
 
 ### Sending only what the device lacks
 Say that ridge's edition 1 has the pieces A B C D, and edition 2 has A X B C D. X has 500 bytes, and the others 1,000. An UPDATE with `HAVE ridge 1`, `WANT ridge 2` and `REUSE` gets:
@@ -91,11 +91,14 @@ REUSE doesn't change the groups or the moves, and adds two kinds of line:
 Each group is worked out alone, so it never copies from another. Its *sources* are, in this order:
 1. The held editions of its regions.
 2. The pieces that GOT lines count for its regions, even of an edition that isn't the planned one.
-3. The pieces that this reply has already sent or copied for it.
+3. The held editions of its neighbors.
+4. The pieces that this reply has already sent or copied for it.
 
-Within each kind, they go in the order of the moves, and then by index. A piece comes as a PIECE only if no source has it. Otherwise a COPY starts at the same index of the region's held edition if the piece is there, or else at the first source that has it. It goes on for as long as that revision's next piece is the next one needed, and was a source before this line.
+A group's *neighbor* is a region outside it that has a HAVE line, and to which one of the group's planned editions lists a crossing. **A neighbor that another group of the plan moves is no source,** since the device may switch that group on first.
 
-**Until a group is switched on, the device has to keep all of its sources unchanged,** and know where each of their pieces begins and ends. So it builds the new editions beside the held ones, and keeps a finished region's old edition and the pieces of an overtaken download, since a later region may copy from them. It may switch on or throw away any other group.
+Neighbors go by name, in ASCII order, and the other kinds in the order of the moves. Within a revision, pieces go by index. The order of the HAVE lines doesn't change the reply. Any of the group's regions may copy from any of its sources, and a piece comes as a PIECE only if no source has it. Otherwise a COPY starts at the same index of the region's held edition if the piece is there, or else at the first source that has it. It goes on for as long as that revision's next piece is the next one needed, and was a source before this line.
+
+**Until a group is switched on, the device has to keep all of its sources unchanged,** including its neighbors, and know where each of their pieces begins and ends. So it builds the new editions beside the held ones, and keeps a finished region's old edition and the pieces of an overtaken download, since a later region may copy from them. It may switch on or throw away any other group.
 
 **If a COPY fails its checksum,** the device's own pieces are damaged. It can resume without REUSE, with GOTs that count only the sound pieces before that COPY, and is then sent all the rest.
 
@@ -123,7 +126,7 @@ Each of these is answered by `OK`. A PUT or a PUBLISH is on disk by then, and is
 
 The limits are 10,000 regions, 1,000 crossings and 65,536 pieces in a revision, 64 KiB in a piece, 512 bytes in a line, and 250,000 lines between a command and its END. A request has two minutes to arrive, and a client that's silent or stops reading for a minute is dropped.
 
-With REUSE, the server sets aside 128 bytes of memory for each piece of a group's held, GOT and planned revisions, and 128 more for each that's still to come. That's 24 MiB for a held region of 65,536 pieces. It does that for one group at a time, and says `ERR busy` if there's no room.
+With REUSE, the server sets aside 128 bytes of memory for each piece of a group's held, GOT and planned revisions and of its neighbors, and 128 more for each that's still to come. That's 24 MiB for a held region of 65,536 pieces, and 8 MiB for each neighbor of that size. It does that for one group at a time, and says `ERR busy` if there's no room. A device that keeps being told so can ask without REUSE.
 
 Every revision's borders stay in memory, at 100 to 400 bytes for each crossing and each region. Once they and the store's caches would fill half of the memory limit, which is `STET_MEMORY` or else the machine's, a new piece or edition gets `ERR busy`, and the log says to raise the limit. The rest is needed to serve hikers and to start again.
 
@@ -132,7 +135,7 @@ If a piece is damaged on disk, a hiker's UPDATE ends with `ERR down` at that pie
 
     the store failed: sending ridge, edition 1, index 1: reading piece "c0f34b10…": saved rows can't be read because they're damaged
 
-A piece that the device is told to copy isn't read, so that damage doesn't matter to it. With REUSE, a damaged list of pieces is `ERR down` in a PLAN too, even if it's only a source's.
+A piece that the device is told to copy isn't read, so that damage doesn't matter to it. With REUSE, a damaged list of pieces is `ERR down` in a PLAN too, even if it's only a source's, such as a neighbor's.
 
 A PUT doesn't mend it, and the cure is a backup. Small pieces that are stored next to it may be lost with it, and the store warns that a damaged file will in time stop writes. Some damage keeps the server from starting, with exit code 4.
 
@@ -162,7 +165,8 @@ A PUT doesn't mend it, and the cure is a backup. Small pieces that are stored ne
 - Planning ends, and doesn't panic unless the store's own tables are damaged. That says nothing of its time or memory.
 
 **Proved of REUSE,** for one group (src/reuse.stet):
-- Its sources are revisions of its own regions, and count only pieces that the request says the device has. No piece of those regions' held editions is left out, nor any that a GOT counts for a published edition of theirs. Finding the sources fails only if a GOT counts too many pieces.
+- Apart from its neighbors, its sources are revisions of its own regions, and count only pieces that the request says the device has. No piece of those regions' held editions is left out, nor any that a GOT counts for a published edition of theirs. Finding these sources fails only if a GOT counts too many pieces.
+- The neighbors that it copies from are just the held regions that its planned editions have a border with, and that no group of the plan moves. Each is the whole held edition, and they go by name.
 - Given the sources' lists of pieces, the steps complete each planned revision in order. Each COPY names pieces that the device has before that line, with the same checksums as the ones that it needs. Each PIECE is the one that it needs, and is among none of the sources.
 - A cost is the total size and the number of the PIECEs in a list of steps.
 
@@ -182,8 +186,8 @@ The proofs take the store's and the token library's word for what they do. They 
 **Only tested:**
 - Reading requests and writing replies, including a MOVE's size and checksum, the crossing that `ERR torn` names, and that the pieces sent are the planned revision's.
 - No group could be split. If no border has ever gone back to crossings that it had before, no other plan moves fewer regions or moves any less far. These are compared with an exhaustive search on random histories, in which a region may be published late or never. If a border has gone back, a plan sometimes moves more than it needs to (NOTES.md).
-- With REUSE, that the lists which are read are the sources', that the steps behind a COST are the ones that are sent, a COPY's checksum, and where it starts and ends. The steps are compared with a slow model on random groups, and test/largest_reuse.py runs revisions of 65,536 pieces while others are served.
-- Resuming sends just the missing pieces, and the order of a request's lines doesn't change the editions that are planned.
+- With REUSE, that a group's own sources and its neighbors are put together in that order, that the lists which are read are theirs, that the steps behind a COST are the ones that are sent, that neighbors never add to a COST, a COPY's checksum, and where it starts and ends. The steps are compared with a slow model on random groups. test/largest_reuse.py runs revisions of 65,536 pieces while others are served, and test/largest_neighbors.py runs groups with 1,000 neighbors.
+- Resuming sends just the missing pieces, and the order of a request's lines doesn't change the editions that are planned. With REUSE, the order of its HAVE lines doesn't change the reply.
 - A piece that's PUT is stored. A valid edition is accepted if there's room, and survives crashes and disk faults whole or not at all. A server that has no more room still serves hikers, and starts again. Clients that act at once don't disturb each other.
 - A piece or a list of pieces that's damaged on disk gets `ERR down`, and the log names it. test/damaged_piece.py takes a backup and restores it with the commands above.
 - What a stranger is told doesn't depend on the publishers' tokens or names, and a token isn't logged or saved. Timing isn't tested.
