@@ -29,7 +29,6 @@
 - Without REUSE, a region that moves is sent whole, even if it shares pieces with the held edition.
 - Without REUSE, a GOT for an edition that isn't in the plan is ignored. In an UPDATE, one that counts more pieces than the planned edition has is `ERR bad`.
 - With REUSE, a GOT is ignored if its region doesn't move, or its revision hadn't been published when the plan was made. Any other that counts more pieces than its revision has is `ERR bad`, in a PLAN too. `ERR torn` and `ERR unknown` come before that.
-- With REUSE, a held region is a source for a group that it's not in only if one of the group's planned editions lists a crossing to it, and no group of the plan moves it.
 - If several HAVE lines could be blamed for `ERR torn` or `ERR unknown`, the reply names the first by name with REUSE, and the first in the request without it.
 - With REUSE, a group needs the lists of pieces of its planned editions and of its sources, even of a neighbor that it copies nothing from. It needs none if its GOTs leave nothing to send or copy, and a GOT of 0 pieces is no source.
 - A request may name a region only once in each kind of line. A PUBLISH needs at least one region, but a region may have no pieces.
