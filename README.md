@@ -164,11 +164,12 @@ A PUT doesn't mend it, and the cure is a backup. Small pieces that are stored ne
 - Given the memory and time, a plan is made exactly when the holdings are published and joined, and each wish is for something that's published.
 - Planning ends, and doesn't panic unless the store's own tables are damaged. That says nothing of its time or memory.
 
-**Proved of REUSE,** for one group (src/reuse.stet):
-- Apart from its neighbors, its sources are revisions of its own regions, and count only pieces that the request says the device has. No piece of those regions' held editions is left out, nor any that a GOT counts for a published edition of theirs. Finding these sources fails only if a GOT counts too many pieces.
-- The neighbors that it copies from are just the held regions that its planned editions have a border with, and that no group of the plan moves. Each is the whole held edition, and they go by name.
-- Given the sources' lists of pieces, the steps complete each planned revision in order. Each COPY names pieces that the device has before that line, with the same checksums as the ones that it needs. Each PIECE is the one that it needs, and is among none of the sources.
-- A cost is the total size and the number of the PIECEs in a list of steps.
+**Proved of REUSE,** for each stage of working out one group (src/reuse.stet). That each stage is given the right input is only tested.
+- The group's own sources are just its regions' held editions, and the pieces that GOTs count of their published editions. Finding them fails only if a GOT counts too many pieces.
+- The regions that stay are just the held ones that no group of the plan moves.
+- Of those, the neighbors that it may copy from are just the ones that its planned editions border. Each is the whole held edition, and they go by name.
+- Given the sources' lists of pieces, its COPYs and PIECEs complete each planned revision in order. Each COPY names pieces that the device has before that line, with the same checksums as the ones that it needs. Each PIECE is the one that it needs, and is among none of the sources.
+- A cost is the total size and the number of those PIECEs.
 
 **Proved of every change to the saved data** (`State.rules` in src/state.stet):
 - The atlas stays joined as of each of its editions, and knows each region's newest. The proofs above rely on this.
@@ -186,7 +187,8 @@ The proofs take the store's and the token library's word for what they do. They 
 **Only tested:**
 - Reading requests and writing replies, including a MOVE's size and checksum, the crossing that `ERR torn` names, and that the pieces sent are the planned revision's.
 - No group could be split. If no border has ever gone back to crossings that it had before, no other plan moves fewer regions or moves any less far. These are compared with an exhaustive search on random histories, in which a region may be published late or never. If a border has gone back, a plan sometimes moves more than it needs to (NOTES.md).
-- With REUSE, that a group's own sources and its neighbors are put together in that order, that the lists which are read are theirs, that the steps behind a COST are the ones that are sent, that neighbors never add to a COST, a COPY's checksum, and where it starts and ends. The steps are compared with a slow model on random groups. test/largest_reuse.py runs revisions of 65,536 pieces while others are served, and test/largest_neighbors.py runs groups with 1,000 neighbors.
+- With REUSE, that src/talk.stet puts the proved stages together rightly. So it's only tested that a reply never copies from a neighbor that another group moves, that the lists of pieces which are read are the sources', and that a COST counts the very PIECEs that are sent.
+- The order of the four kinds of source, that neighbors never add to a COST, a COPY's checksum, and where it starts and ends. COPYs and PIECEs are compared with a slow model on random groups. test/largest_reuse.py runs revisions of 65,536 pieces while others are served, and test/largest_neighbors.py runs groups with 1,000 neighbors.
 - Resuming sends just the missing pieces, and the order of a request's lines doesn't change the editions that are planned. With REUSE, the order of its HAVE lines doesn't change the reply.
 - A piece that's PUT is stored. A valid edition is accepted if there's room, and survives crashes and disk faults whole or not at all. A server that has no more room still serves hikers, and starts again. Clients that act at once don't disturb each other.
 - A piece or a list of pieces that's damaged on disk gets `ERR down`, and the log names it. test/damaged_piece.py takes a backup and restores it with the commands above.
