@@ -1,0 +1,57 @@
+"""Runs a server with little memory, and writes to it."""
+import contextlib
+import shutil
+
+from support.client import Client, Publisher, server
+
+OK, BUSY = ["OK"], ["ERR", "busy"]
+
+
+@contextlib.contextmanager
+def fresh_server(limit):
+    """Yields the process and its log. The store is sound, so the log mustn't say that it failed."""
+    shutil.rmtree("data", ignore_errors=True)
+    with open("log", "w") as output, open("log") as log:
+        with server(log=output, STET_MEMORY=limit) as process:
+            yield process, log
+        log.seek(0)
+        assert not [line for line in log if "the store failed" in line]
+
+
+def regions(count, pieces):
+    """Returns the lines for the regions r0 onward, which each list the same pieces."""
+    return [line for at in range(count) for line in (f"REGION r{at}", *pieces)]
+
+
+def stalled_request():
+    """Returns a client whose request holds memory, never ends, and is too short to be refused."""
+    client = Client()
+    lines = ["PLAN", *(f"GOT {at:x<64} 1 1" for at in range(990))]
+    with contextlib.suppress(ConnectionError):
+        client.socket.sendall("".join(f"{line}\n" for line in lines).encode())
+    return client
+
+
+class Writer:
+    """A publisher whose every write has to get `OK` or `ERR busy`. It connects again after that."""
+
+    def __init__(self):
+        self.publisher = None
+
+    def put(self, piece):
+        return self.write(lambda publisher: publisher.ask_put(piece))
+
+    def publish(self, edition, lines):
+        return self.write(lambda publisher: publisher.ask(f"PUBLISH {edition}", *lines, "END"))
+
+    def write(self, ask):
+        self.publisher = self.publisher or Publisher()
+        try:
+            reply = ask(self.publisher)
+        except ConnectionError:  # The reply may come before all of the request has been sent.
+            reply = self.publisher.line()
+        assert reply in (OK, BUSY), reply
+        if reply == BUSY:
+            self.publisher.close()
+            self.publisher = None
+        return reply
