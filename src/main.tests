@@ -2,6 +2,7 @@
 import codec
 import runtime
 import sha256
+import sim
 import tasks
 import server/scenarios { checkpoint, count_writes_containing, send_sigterm, write_bytes }
 import server/slots
@@ -207,14 +208,66 @@ test "while memory is short, nothing is added, but what's stored can be sent aga
     expect send("publisher", first) == "OK\n"
 
     runtime.simulate_memory_shortage(true)
+    since = checkpoint()
     additions = [put_request("summit"), reroute(2, 20, ["r1"], ["v1"])]
     for request in additions { expect send("publisher", request) == "ERR busy\n" }
+    expect since.was_logged("memory was short") and since.was_logged("raise STET_MEMORY")
     for request in [put_request("r1"), first] { expect send("publisher", request) == "OK\n" }
     expect send("hiker", "LIST\n") == "OK 1\nREGION ridge 1\nREGION valley 1\nEND\n"
 
     runtime.simulate_memory_shortage(false)
     for request in additions { expect send("publisher", request) == "OK\n" }
   })
+}
+
+// The server, with each connection stopped once it needs more than SESSION_BYTES of memory.
+fn serve_with_small_sessions() {
+  memory = Env.get("SESSION_BYTES")?.to_int() else panic("the test sets it")
+  options = listener.Options { ..talk.options, limits: tasks.Limits { memory } }
+  publishers = config.tokens_from_env("PUBLISHERS")
+  with saved_state.Store = saved_state_disk.open_in(database, "data") {
+    _ = database.upkeep().run(
+      () => listener.serve(
+        "127.0.0.1",
+        8090,
+        options,
+        _ => {},
+        connection => talk.handle_connection(edit connection, publishers),
+        talk.send_goodbye,
+      )
+    )
+  }
+}
+
+test "wherever a write runs out of memory, it's told ERR busy, and can be sent again" {
+  sim.allow_panics(100)
+  request = each(
+    put_request("y".repeat(60_000)),
+    "PUBLISH 1\nREGION ridge\n{"PIECE {checksum_of("x")}\n".repeat(900)}END\n",
+  )
+
+  scenarios.run(
+    () => {
+      serve_with_small_sessions() catch _ { return 1 }
+      0
+    },
+    settings: ["PUBLISHERS=survey:{token}", "SESSION_BYTES=9000000"],
+    () => {
+      sign_in("publisher")
+      _ = put_pieces(["x"])
+      for kilobytes in 30..400 by 10 {
+        scenarios.kill()
+        scenarios.start(["SESSION_BYTES={kilobytes * 1_000}"])
+        sign_in("with {kilobytes}")
+        since = checkpoint()
+        reply = send("with {kilobytes}", request)
+        if reply == "OK\n" and kilobytes > 30 { return }  // The first has to be too little.
+        expect reply == "ERR busy\n" and since.was_logged("memory was short")
+      }
+
+      panic("it never had enough")
+    },
+  )
 }
 
 // ## Plans

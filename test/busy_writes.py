@@ -47,7 +47,8 @@ def check_growing_atlas():
 def check_crowd():
     rng = random.Random(1)
     with fresh_server("128M"), contextlib.ExitStack() as crowd:
-        writer, lines, edition = Writer(), regions(1, [Publisher().put(b"x")] * 900), 1
+        writer, edition = Writer(is_in_crowd=True), 1
+        lines = regions(1, [Publisher().put(b"x")] * 900)
         for _ in range(900):  # Memory runs out at about 700.
             crowd.callback(stalled_request().close)
             edition += writer.publish(edition, lines) == OK

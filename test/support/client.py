@@ -47,6 +47,12 @@ class Client:
         self.socket.sendall("".join(f"{line}\n" for line in lines).encode())
         return self.line()
 
+    def ask_put(self, piece, under=None):
+        """Sends a piece, under its own checksum or another, and returns the reply."""
+        heading = f"PUT {len(piece)} {under or checksum(piece)}\n"
+        self.socket.sendall(heading.encode() + piece + b"\n")
+        return self.line()
+
     def until_closed(self):
         """Yields each remaining line. A PIECE's checked bytes replace its last two words."""
         while words := self.line():
@@ -70,12 +76,6 @@ class Publisher(Client):
     def __init__(self):
         super().__init__()
         assert self.ask(f"AUTH {TOKEN}") == ["OK"]
-
-    def ask_put(self, piece, under=None):
-        """Sends a piece, under its own checksum or another, and returns the reply."""
-        heading = f"PUT {len(piece)} {under or checksum(piece)}\n"
-        self.socket.sendall(heading.encode() + piece + b"\n")
-        return self.line()
 
     def put(self, piece):
         """Stores a piece, and returns the line that lists it."""

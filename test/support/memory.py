@@ -2,7 +2,7 @@
 import contextlib
 import shutil
 
-from support.client import Client, Publisher, server
+from support.client import TOKEN, Client, server
 
 OK, BUSY = ["OK"], ["ERR", "busy"]
 
@@ -33,25 +33,30 @@ def stalled_request():
 
 
 class Writer:
-    """A publisher whose every write has to get `OK` or `ERR busy`. It connects again after that."""
+    """A publisher whose every write has to get `OK` or `ERR busy`, and who then connects again. A
+    crowd that fills the memory may also have it reset with no reply, as README.md says."""
 
-    def __init__(self):
-        self.publisher = None
+    def __init__(self, is_in_crowd=False):
+        self.client = None
+        self.replies = [OK, BUSY, []] if is_in_crowd else [OK, BUSY]
 
     def put(self, piece):
-        return self.write(lambda publisher: publisher.ask_put(piece))
+        return self.write(lambda: self.client.ask_put(piece))
 
     def publish(self, edition, lines):
-        return self.write(lambda publisher: publisher.ask(f"PUBLISH {edition}", *lines, "END"))
+        return self.write(lambda: self.client.ask(f"PUBLISH {edition}", *lines, "END"))
 
     def write(self, ask):
-        self.publisher = self.publisher or Publisher()
+        reply = OK
         try:
-            reply = ask(self.publisher)
+            if not self.client:
+                self.client = Client()
+                reply = self.client.ask(f"AUTH {TOKEN}")
+            if reply == OK:
+                reply = ask()
         except ConnectionError:  # The reply may come before all of the request has been sent.
-            reply = self.publisher.line()
-        assert reply in (OK, BUSY), reply
-        if reply == BUSY:
-            self.publisher.close()
-            self.publisher = None
+            reply = self.client.line()
+        assert reply in self.replies, reply
+        if reply != OK:
+            self.client = None
         return reply
