@@ -15,6 +15,7 @@
 9. **I can make every COPY.** Whichever other groups I've switched on or thrown away, each COPY names pieces that are on my device, and I end up with exactly the publisher's bytes.
 10. **I pay only for what I lack.** With REUSE, I'm never sent a piece that's among its group's sources, and COST is exactly what I'm sent. It's never more than it would be if the group's neighbors weren't sources.
 11. **I can list my regions in any order.** The order of my HAVE lines doesn't change a plan, and with REUSE it changes nothing in the reply.
+12. **Down means down.** I'm never told `ERR down` just because the server is short of memory.
 
 ## Other rules
 - Anyone may read maps. Publishing takes a token.

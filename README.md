@@ -119,16 +119,16 @@ Each of these is answered by `OK`. A PUT or a PUBLISH is on disk by then, and is
 | `ERR missing checksum` | The edition lists a piece that hasn't been PUT. |
 | `ERR edition number` | The next edition has to have this number. |
 | `ERR full` | The atlas would have too many regions. |
-| `ERR busy` | The server is short of memory or time, so try later. This may come partway through an update, which can be resumed. The connection may be closed. |
+| `ERR busy` | The server is short of memory or time, so try later. This may come partway through an update, which can be resumed. A write is then saved whole or not at all, and is safe to send again, and the log says `memory was short`. The connection may be closed. |
 | `ERR bad` | The request is malformed or over a limit. The connection is closed. |
 | `ERR denied` | The token is wrong or missing. The connection is closed. |
-| `ERR down` | The store failed or is damaged, perhaps partway through an update, and a write may or may not have been saved. The connection is closed. |
+| `ERR down` | The store failed or is damaged, perhaps partway through an update, and a write may or may not have been saved. It never means just a lack of memory. The connection is closed. |
 
 The limits are 10,000 regions, 1,000 crossings and 65,536 pieces in a revision, 64 KiB in a piece, 512 bytes in a line, and 250,000 lines between a command and its END. A request has two minutes to arrive, and a client that's silent or stops reading for a minute is dropped.
 
 With REUSE, the server sets aside 128 bytes of memory for each piece of a group's held, GOT and planned revisions and of its neighbors, and 128 more for each that's still to come. That's 24 MiB for a held region of 65,536 pieces, and 8 MiB for each neighbor of that size. It does that for one group at a time, and says `ERR busy` if there's no room. A device that keeps being told so can ask without REUSE.
 
-Every revision's borders stay in memory, at 100 to 400 bytes for each crossing and each region. Once they and the store's caches would fill half of the memory limit, which is `STET_MEMORY` or else the machine's, a new piece or edition gets `ERR busy`, and the log says to raise the limit. The rest is needed to serve hikers and to start again.
+Every revision's borders stay in memory, at 100 to 400 bytes for each crossing and each region. Once they and the store's caches would fill half of the memory limit, which is `STET_MEMORY` or else the machine's, a new piece or edition gets `ERR busy`, and the log says to raise the limit. The rest is needed to serve hikers and to start again. An edition also needs room while it's being saved, so a large one may get `ERR busy` sooner: 10,000 regions of 23 pieces need a limit of about 120 MB, even on an empty server. If trying later doesn't help, raise the limit, or revise fewer regions at once.
 
 ## Damage and backups
 If a piece is damaged on disk, a hiker's UPDATE ends with `ERR down` at that piece, and a PUT of it is `ERR down`. The log gives its checksum, and for an UPDATE, where it belongs:
@@ -194,7 +194,8 @@ The proofs take the store's and the token library's word for what they do. They 
 - A piece or a list of pieces that's damaged on disk gets `ERR down`, and the log names it. test/damaged_piece.py takes a backup and restores it with the commands above.
 - What a stranger is told doesn't depend on the publishers' tokens or names, and a token isn't logged or saved. Timing isn't tested.
 - A plan's work grows only in step with the histories of the regions that it names. It's written to read each of their revisions at most nine times as it chooses editions, and test/staircase.py times the worst request that's known. There's no limit on how often a client may ask.
-- A large request that finds the server short of memory, or gets no turn at planning in 30 s, is told `ERR busy`. Hundreds of unfinished downloads or short requests can still fill a small server's memory, and some clients are then reset with no reply.
+- A write that runs out of memory is told `ERR busy`, and nobody is told `ERR down` while the store is sound. test/random_shortage.py draws editions, limits and crowds.
+- A large request that finds the server short of memory, or gets no turn at planning in 30 s, is told `ERR busy`. Hundreds of unfinished downloads or short requests can still fill a small server's memory, and some clients, even publishers, are then reset with no reply.
 
 ## The code
 In src/, maps.stet defines a joined map, and atlas.stet and state.stet keep what's published. planning.stet makes a plan in two steps: mending.stet chooses editions that join, and groups.stet divides the moves and explains them. reuse.stet works out what a device can copy. talk.stet handles a connection, with requests.stet and replies.stet. src/proofs/ has the lemmas about the atlas and plans, and the terms of reuse.stet's claims. test/interrupted.py has a small device that resumes, and test/reusing.py has one that copies.

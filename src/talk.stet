@@ -45,6 +45,10 @@ pub const options: listener.Options = listener.Options {
   shutdown_timeout: 4s,
 }
 
+// It's 1 on a publisher's connection, except while that runs one of the hikers' commands, whose
+// reply may be partly sent. It outlasts a connection that the runtime stops.
+const is_publishing = serving.Note.new(:connection)
+
 // Shows that this connection has given a publisher's token.
 check Publisher { name: Text }
 
@@ -60,6 +64,7 @@ pub fn handle_connection(edit connection: Connection, publishers: config.Tokens)
 
   var publisher: Publisher? = none
   loop {
+    is_publishing.set(if publisher is none { 0 } else { 1 })
     connection.mark_idle()  // A shutdown doesn't wait for a connection that is between requests.
     answer_request(edit connection, publishers, edit publisher) catch e {
       match e {
@@ -69,6 +74,10 @@ pub fn handle_connection(edit connection: Connection, publishers: config.Tokens)
 
           // The rest of such a request is unread, and mustn't be taken for commands.
           if reason is :bad | :denied { return }
+        }
+        error.Error(failure) if failure.cause is :no_memory => {
+          Log.line("memory was short: {failure}")
+          connection.send(replies.refusal(:busy))
         }
         error.Error(failure) => {
           Log.line("the store failed: {failure}")
@@ -82,6 +91,10 @@ pub fn handle_connection(edit connection: Connection, publishers: config.Tokens)
 // The listener calls this whenever a connection ends, unless handle_connection returned normally.
 pub fn send_goodbye(socket: net.Conn, reason: listener.EndReason) {
   match reason {
+    :full | :stopped(:memory) if is_publishing.get() == 1 => {
+      Log.line("memory was short: a publisher's connection was ended")
+      _ = Net.write(socket, replies.refusal(:busy))
+    }
     :full => _ = Net.write(socket, replies.refusal(:busy))
     :too_long => _ = Net.write(socket, replies.refusal(:bad))
     :draining | :idle | :stopped(_) | :closed | :aborted => {}
@@ -93,7 +106,9 @@ fn answer_request(
   publishers: config.Tokens,
   edit publisher: Publisher?,
 ) {
-  match requests.parse_command(connection.read_line(max_line_size)) {
+  command = requests.parse_command(connection.read_line(max_line_size))
+  if command is :list | :plan | :update { is_publishing.set(0) }
+  match command {
     :auth(token) => {
       publisher = sign_in(connection.socket, token, publishers)
       connection.send("OK\n")
@@ -360,18 +375,22 @@ fn publish(edit connection: Connection, by: Publisher, edition: Edition) {
   connection.send("OK\n")
 }
 
-// A change that reads a damaged row stops its caller, which would reset the connection. Whatever
-// stopped it, the publisher is told that it may or may not have been saved.
+// A change that reads a damaged row or runs out of memory stops its caller, which would reset the
+// connection. Whatever stopped it, it may or may not have been saved.
 fn fail_if_stopped<T: Copy + Owned>(change: concurrent fn() -> T fails Refusal | error.Error) -> T {
   tasks.isolated(change) catch tasks.StopReport(report) {
-    fail error.outcome_unknown("a change was stopped ({report.reason})", :unknown, :app)
+    cause: error.Cause = if report.reason is :memory { :no_memory } else { :unknown }
+    fail error.outcome_unknown("a change was stopped ({report.reason})", cause, :app)
   }
 }
 
 fn check_room_to_store(line_count: Int) {
   pages = (line_count * memory_per_stored_line).ceil_div(4_096)
   if serving.lasts_past(max_stored_percent, pages) {
-    Log.line("a write was refused, to leave room for a restart: raise STET_MEMORY")
-    fail Refusal.busy
+    fail error.failed(
+      "a write was refused, to leave room for a restart: raise STET_MEMORY",
+      :no_memory,
+      :app,
+    )
   }
 }
