@@ -1,6 +1,7 @@
 #!/usr/bin/env python3
-"""Editions of blank regions all get in, within the memory limit, and nobody is cut off."""
+"""However their pieces repeat, editions all get in, within the memory limit, and nobody is cut off."""
 import pathlib
+import random
 import threading
 import time
 from concurrent.futures import ThreadPoolExecutor
@@ -46,4 +47,18 @@ def check(megabytes, edition_count, make_lines):
         assert peak_megabytes(process) <= megabytes, peak_megabytes(process)
 
 
+def draw_lines(pieces, rng):
+    """Returns regions of any size that repeat a pattern, with a few other pieces here and there."""
+    size = rng.choice([2_000, 4_000, 16_000, 65_536])
+    pattern = rng.choices(pieces[: rng.choice([1, 2, 200])], k=rng.choice([1, 3, 500]))
+    listed = [pattern[at % len(pattern)] for at in range(size)]
+    for at in rng.sample(range(size), rng.choice([0, 10, size // 100])):
+        listed[at] = rng.choice(pieces)
+    return regions(131_072 // size, listed)
+
+
 check(128, 100, lambda pieces: regions(3, pieces[:1] * 65_536))
+for seed in range(5):
+    print("seed", seed)
+    rng = random.Random(seed)
+    check(rng.choice([64, 80, 96]), 50, lambda pieces: draw_lines(pieces, rng))
