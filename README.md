@@ -130,6 +130,8 @@ With REUSE, the server sets aside 128 bytes of memory for each piece of a group'
 
 Every revision's borders stay in memory, at 100 to 400 bytes for each crossing and each region. Once they and the store's caches would fill half of the memory limit, which is `STET_MEMORY` or else the machine's, a new piece or edition gets `ERR busy`, and the log says to raise the limit. The rest is needed to serve hikers and to start again. An edition also needs room while it's being saved, so a large one may get `ERR busy` sooner: 10,000 regions of 23 pieces need a limit of about 120 MB, even on an empty server. If trying later doesn't help, raise the limit, or revise fewer regions at once.
 
+A region that repeats a few pieces, as blank sea does, is stored with up to 128 KiB of padding, which keeps the store within the limit as it merges its files. Revisions that an earlier build stored have none. If dozens of those repeat one piece thousands of times, a merge can still take a few hundred megabytes, so give such an atlas 1 GB. Earlier builds can't open the data once this one has published an edition.
+
 ## Damage and backups
 If a piece is damaged on disk, a hiker's UPDATE ends with `ERR down` at that piece, and a PUT of it is `ERR down`. The log gives its checksum, and for an UPDATE, where it belongs:
 
@@ -191,6 +193,7 @@ The proofs take the store's and the token library's word for what they do. They 
 - The order of the four kinds of source, that neighbors never add to a COST, a COPY's checksum, and where it starts and ends. COPYs and PIECEs are compared with a slow model on random groups. test/largest_reuse.py runs revisions of 65,536 pieces while others are served, and test/largest_neighbors.py runs groups with 1,000 neighbors.
 - Resuming sends just the missing pieces, and the order of a request's lines doesn't change the editions that are planned. With REUSE, the order of its HAVE lines doesn't change the reply.
 - A piece that's PUT is stored. A valid edition is accepted if there's room, and survives crashes and disk faults whole or not at all. A server that has no more room still serves hikers, and starts again. Clients that act at once don't disturb each other.
+- However its pieces repeat, publishing an edition stays within the memory limit. test/blank_regions.py measures that.
 - A piece or a list of pieces that's damaged on disk gets `ERR down`, and the log names it. test/damaged_piece.py takes a backup and restores it with the commands above.
 - What a stranger is told doesn't depend on the publishers' tokens or names, and a token isn't logged or saved. Timing isn't tested.
 - A plan's work grows only in step with the histories of the regions that it names. It's written to read each of their revisions at most nine times as it chooses editions, and test/staircase.py times the worst request that's known. There's no limit on how often a client may ask.
@@ -198,4 +201,4 @@ The proofs take the store's and the token library's word for what they do. They 
 - A large request that finds the server short of memory, or gets no turn at planning in 30 s, is told `ERR busy`. Hundreds of unfinished downloads or short requests can still fill a small server's memory, and some clients, even publishers, are then reset with no reply.
 
 ## The code
-In src/, maps.stet defines a joined map, and atlas.stet and state.stet keep what's published. planning.stet makes a plan in two steps: mending.stet chooses editions that join, and groups.stet divides the moves and explains them. reuse.stet works out what a device can copy. talk.stet handles a connection, with requests.stet and replies.stet. src/proofs/ has the lemmas about the atlas and plans, and the terms of reuse.stet's claims. test/interrupted.py has a small device that resumes, and test/reusing.py has one that copies.
+In src/, maps.stet defines a joined map, and atlas.stet and state.stet keep what's published, with piece_list.stet. planning.stet makes a plan in two steps: mending.stet chooses editions that join, and groups.stet divides the moves and explains them. reuse.stet works out what a device can copy. talk.stet handles a connection, with requests.stet and replies.stet. src/proofs/ has the lemmas about the atlas and plans, and the terms of reuse.stet's claims. test/interrupted.py has a small device that resumes, and test/reusing.py has one that copies.

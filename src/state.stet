@@ -5,6 +5,7 @@ import server/saved_state
 import server/store
 import ./atlas { Atlas }
 import ./maps { Borders, Edition, Region }
+import ./piece_list { PieceList }
 import ./pieces { Checksum, Piece, PieceSize }
 import ./refusal { Refusal }
 
@@ -20,7 +21,7 @@ pub data Contents { size: Size, piece_count: Size, checksum: Checksum }
 pub type State {
   pub readonly atlas: Atlas = Atlas(),
   contents: store.Table<(Region, Edition), Contents> = store.Table(),
-  piece_lists: store.Table<(Region, Edition), List<Checksum>, store.OnDisk> = store.Table(),
+  piece_lists: store.Table<(Region, Edition), PieceList, store.OnDisk> = store.Table(),
   pieces: store.Table<Checksum, List<u8>, store.OnDisk> = store.Table(),
 
   // These are kept apart from the pieces, so that publishing doesn't read every piece from disk.
@@ -54,9 +55,9 @@ spec fn State.has_sound_pieces(self) -> Bool {
 
 spec fn State.has_data_of(self, region: Region, edition: Edition) -> Bool {
   @contents.row((region, edition)) is some(contents)
-    and @piece_lists.row((region, edition)) is some(checksums)
-    and contents.piece_count == checksums.size
-    and every checksum in checksums { @piece_sizes.row(checksum) is not none }
+    and @piece_lists.row((region, edition)) is some(list)
+    and contents.piece_count == list.checksums.size
+    and every checksum in list.checksums { @piece_sizes.row(checksum) is not none }
 }
 
 pub proof fn new_state_is_valid() { claim State {}.is_valid() }
@@ -133,13 +134,14 @@ fn State.add_data(edit self, edition: Edition, drafts: Map<Region, Draft>) {
   claim identical(@atlas, old @atlas) and @has_pieces_of(old self) and @keeps_data_of(old self)
   claim if succeeds {
     every region, draft in drafts {
-      @has_data_of(region, edition) and @piece_lists.row((region, edition)) == some(draft.pieces)
+      @has_data_of(region, edition)
+        and @piece_lists.row((region, edition))?.checksums == some(draft.pieces)
     }
   }
 
   for region, draft in drafts {
     @contents.insert((region, edition), @add_up(draft.pieces))
-    @piece_lists.insert((region, edition), draft.pieces)
+    @piece_lists.insert((region, edition), PieceList(draft.pieces))
   }
 }
 
@@ -158,7 +160,7 @@ spec fn State.keeps_data_of(self, before: State) -> Bool {
 spec fn State.stores(self, region: Region, edition: Edition, draft: Draft) -> Bool {
   @atlas.borders.row((region, edition)) is some(borders)
     and borders.value == draft.borders
-    and @piece_lists.row((region, edition)) == some(draft.pieces)
+    and @piece_lists.row((region, edition))?.checksums == some(draft.pieces)
 }
 
 pub fn State.contents_of(self, region: Region, edition: Edition) -> Contents {
@@ -166,7 +168,9 @@ pub fn State.contents_of(self, region: Region, edition: Edition) -> Contents {
 }
 
 pub fn State.pieces_of(self, region: Region, edition: Edition) -> List<Checksum> {
-  @piece_lists.get((region, edition)) else panic("every revision in the atlas has its pieces")
+  list =
+    @piece_lists.get((region, edition)) else panic("every revision in the atlas has its pieces")
+  list.checksums
 }
 
 pub spec fn State.piece_count(self, region: Region, edition: Edition) -> Size? {
@@ -194,7 +198,7 @@ pub fn State.piece(self, checksum: Checksum) -> Piece {
 fn State.has_published(self, region: Region, edition: Edition, draft: Draft) -> Bool {
   @atlas.revision(region, edition) is some(revision)
     and revision.borders.value == draft.borders
-    and @piece_lists.get((region, edition)) == some(draft.pieces)
+    and @piece_lists.get((region, edition))?.checksums == some(draft.pieces)
 }
 
 fn State.add_up(self, checksums: [Checksum]) -> Contents {

@@ -1,3 +1,6 @@
+import system { FakeDisk }
+import server/rules
+import server/saved_state_disk
 import ./samples { borders_of }
 
 fn piece_of(text: Str) -> Piece {
@@ -55,6 +58,33 @@ test "what's published can be added to, but not changed or removed" {
   expect not is_allowed(state => state.pieces.put(piece_of("summit").checksum, [0]))
   expect not is_allowed(state => state.piece_sizes.put(piece_of("summit").checksum, 1))
   expect not is_allowed(state => { state.atlas = Atlas() })
-  expect not is_allowed(state => state.piece_lists.put(("ridge", 1), []))
+  expect not is_allowed(state => state.piece_lists.put(("ridge", 1), PieceList([])))
   expect not is_allowed(state => state.contents.remove(("ridge", 1)))
+}
+
+// Earlier builds stored a list of pieces bare.
+type EarlierState {
+  piece_lists: store.Table<(Region, Edition), List<Checksum>, store.OnDisk> = store.Table(),
+}
+
+EarlierState is store.Tables
+
+fn EarlierState.new() -> EarlierState { EarlierState {} }
+
+EarlierState is saved_state.Stored {
+  fn rules(_before: EarlierState, _after: EarlierState, edit _tx: saved_state.Tx) {}
+}
+
+test "a list of pieces that an earlier build stored is still read"
+    with Fs, Disk, FileInfo, FileControl = FakeDisk.new() {
+  checksums: List<Checksum> = [piece_of("summit").checksum, piece_of("hut").checksum]
+  earlier = saved_state.Database<EarlierState>.new()
+  with saved_state.Store = saved_state_disk.open_in(earlier, "data") {
+    earlier.change(rules.no_caller(), (state, _) => state.piece_lists.put(("ridge", 1), checksums))
+    earlier.close()
+  }
+
+  with saved_state.Store = saved_state_disk.open_in(database, "data") {
+    expect store.read_state(database.state(), state => state.pieces_of("ridge", 1)) == checksums
+  }
 }
