@@ -35,6 +35,7 @@
 - A request may name a region only once in each kind of line. A PUBLISH needs at least one region, but a region may have no pieces.
 - A PUBLISH of an existing edition is `OK` if that edition has each of its regions exactly as sent, and otherwise `ERR edition`.
 - A request of 1,000 lines or more is told `ERR busy` at once if clients are using half of their room. That's three quarters of the memory limit, less the stored data.
+- Four plans run at once for each power of ten in their count of HAVEs and WANTs. So do four groups with REUSE, for each power of ten in their count of pieces, where each source adds 1,000.
 - A large reply waits for memory for up to a minute before it's `ERR busy`, and doesn't wait at all if the client has closed its sending side.
 - The sound copy behind a PUT's `OK` may be the one in memory, if the piece was stored or read lately.
 - A stored piece that can't be read, as on a disk that's too slow, is treated as a damaged one is, and the log gives the reason.

@@ -128,6 +128,10 @@ The limits are 10,000 regions, 1,000 crossings and 65,536 pieces in a revision, 
 
 With REUSE, the server sets aside 128 bytes of memory for each piece of a group's held, GOT and planned revisions and of its neighbors, and 128 more for each that's still to come. That's 24 MiB for a held region of 65,536 pieces, and 8 MiB for each neighbor of that size. It does that for one group at a time, and says `ERR busy` if there's no room. A device that keeps being told so can ask without REUSE.
 
+Without REUSE, a plan's work grows with the borders and the histories of the regions that it names. **With REUSE, it also grows with the pieces of each group's planned revisions and sources, added up over the groups.** A neighbor counts again for each group that borders it, and an UPDATE does that work twice. So 900 groups that each border eight held regions of 65,536 pieces take about 10 s, where they'd take 0.01 s without REUSE.
+
+Requests take turns at planning, and with REUSE at each group. They wait only for work of about their own size, so a small update isn't held up by heavy ones, unless it has to wait for memory that they've set aside. One that gets no turn in 30 s is told `ERR busy`. The work goes on after a client hangs up, since it may only have closed its sending side.
+
 Every revision's borders stay in memory, at 100 to 400 bytes for each crossing and each region. Once they and the store's caches would fill half of the memory limit, which is `STET_MEMORY` or else the machine's, a new piece or edition gets `ERR busy`, and the log says to raise the limit. The rest is needed to serve hikers and to start again. An edition also needs room while it's being saved, so a large one may get `ERR busy` sooner: 10,000 regions of 23 pieces need a limit of about 120 MB, even on an empty server. If trying later doesn't help, raise the limit, or revise fewer regions at once.
 
 A region that repeats a few pieces, as blank sea does, is stored with up to 128 KiB of padding, which keeps the store within the limit as it merges its files. Revisions that an earlier build stored have none. If dozens of those repeat one piece thousands of times, a merge can still take a few hundred megabytes, so give such an atlas 1 GB. Earlier builds can't open the data once this one has published an edition.
@@ -196,9 +200,10 @@ The proofs take the store's and the token library's word for what they do. They 
 - However its pieces repeat, publishing an edition stays within the memory limit. test/blank_regions.py measures that.
 - A piece or a list of pieces that's damaged on disk gets `ERR down`, and the log names it. test/damaged_piece.py takes a backup and restores it with the commands above.
 - What a stranger is told doesn't depend on the publishers' tokens or names, and a token isn't logged or saved. Timing isn't tested.
-- A plan's work grows only in step with the histories of the regions that it names. It's written to read each of their revisions at most nine times as it chooses editions, and test/staircase.py times the worst request that's known. There's no limit on how often a client may ask.
+- The work of choosing editions and groups grows only in step with the borders and histories of the regions that a request names. It's written to read each of their revisions at most nine times as it chooses editions, and test/staircase.py times the worst request that's known. There's no limit on how often a client may ask.
+- A small update is complete within a second, while 60 callers' heavy requests are being worked out. test/heavy_reuse.py tries seven kinds of those.
 - A write that runs out of memory is told `ERR busy`, and nobody is told `ERR down` while the store is sound. test/random_shortage.py draws editions, limits and crowds.
-- A large request that finds the server short of memory, or gets no turn at planning in 30 s, is told `ERR busy`. Hundreds of unfinished downloads or short requests can still fill a small server's memory, and some clients, even publishers, are then reset with no reply.
+- A large request that finds the server short of memory, or gets no turn in 30 s, is told `ERR busy`. Hundreds of unfinished downloads or short requests can still fill a small server's memory, and some clients, even publishers, are then reset with no reply.
 
 ## The code
 In src/, maps.stet defines a joined map, and atlas.stet and state.stet keep what's published, with piece_list.stet. planning.stet makes a plan in two steps: mending.stet chooses editions that join, and groups.stet divides the moves and explains them. reuse.stet works out what a device can copy. talk.stet handles a connection, with requests.stet and replies.stet. src/proofs/ has the lemmas about the atlas and plans, and the terms of reuse.stet's claims. test/interrupted.py has a small device that resumes, and test/reusing.py has one that copies.

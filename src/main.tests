@@ -334,24 +334,46 @@ test "a plan that's made during a publication has all of that edition or none of
   })
 }
 
-test "a hiker who can't get a turn at planning is told to try later, and can" {
+// Others have every turn in this line for the server's first 45 s.
+fn with_turns_taken(line: Str, scenario: fn()) {
   scenarios.run(
     () => with slots.Slots = slots.SlotTable.new() {
       tasks.cancel_when(main, () => {
-        _ = tasks.map_index(
-          4,
-          _ => slots.run_when_free("plans", () => 4, 1s, () => tasks.sleep(45s)),
-        )
+        _ = tasks.map_index(4, _ => slots.run_when_free(line, () => 4, 1s, () => tasks.sleep(45s)))
         _ = tasks.sleep(forever)
       })
     },
-    settings: ["--listen", "127.0.0.1:8090"],
-    () => {
-      expect write_bytes("hiker", "PLAN\nEND\n", 35s).bytes() == "ERR busy\n"
-      expect send("hiker", "LIST\n") == "OK 0\nEND\n"
-      expect write_bytes("hiker", "PLAN\nEND\n", 35s).bytes() == "OK 0\nEND\n"
-    },
+    settings: ["--listen", "127.0.0.1:8090", "PUBLISHERS=survey:{token}"],
+    scenario,
   )
+}
+
+test "a hiker who can't get a turn at planning is told to try later, and can" {
+  with_turns_taken("plans 0", () => {
+    expect write_bytes("hiker", "PLAN\nEND\n", 35s).bytes() == "ERR busy\n"
+    expect send("hiker", "LIST\n") == "OK 0\nEND\n"
+    expect write_bytes("hiker", "PLAN\nEND\n", 35s).bytes() == "OK 0\nEND\n"
+  })
+}
+
+test "a large request waits for its turn or is told to try later, and a small one doesn't wait" {
+  (line, lines) = each(("plans 1", "WANT ridge\n"), ("steps 4", "REUSE\nWANT ridge\n"))
+  with_turns_taken(line, () => {
+    sign_in("publisher")
+    var edition = "PUBLISH 1\nREGION ridge\n{put_pieces(["r1"])}", holdings = ""
+    for at in 0..10 { edition.add("CROSS n{at} path 0 0\n") }
+    for at in 0..10 {
+      edition.add("REGION n{at}\nCROSS ridge path 0 0\n")
+      holdings.add("HAVE n{at} 1\n")
+    }
+
+    expect send("publisher", "{edition}END\n") == "OK\n"
+    large = "PLAN\n{holdings}{lines}END\n"
+    expect write_bytes("large", large, 1s).bytes().is_empty()
+    expect write_bytes("small", "UPDATE\n{lines}END\n", 1s).bytes().ends_with("READY 1\nEND\n")
+    expect write_bytes("large", "", 35s).bytes() == "ERR busy\n"
+    expect write_bytes("large", large, 35s).bytes().starts_with("OK 1\n")
+  })
 }
 
 // ## Updates

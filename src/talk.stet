@@ -25,7 +25,8 @@ import ./state { database, Draft, State }
 
 const max_line_size = 512
 const max_request_lines = 250_000
-const max_plans_at_once = 4
+const max_turns_at_once = 4    // For each kind and size of work.
+const work_per_source = 1_000  // Reading a list takes as long as going through this many pieces.
 const lines_per_memory_check = 1_000
 
 // Near the memory limit, a connection that allocates is reset with no reply. So a large reply
@@ -43,6 +44,9 @@ const memory_per_stored_line = 512  // A PUT, a REGION or a CROSS, with the long
 pub const options: listener.Options = listener.Options {
   request_read_timeout: 2m,
   shutdown_timeout: 4s,
+
+  // Heavy work waits in `in_turn`. The listener's own line would put small requests behind it.
+  queues_new_callers: false,
 }
 
 // It's 1 on a publisher's connection, except while that runs one of the hikers' commands, whose
@@ -170,17 +174,22 @@ fn read_request(edit connection: Connection) -> Request {
 
 // A plan is made from one snapshot of the atlas, while other clients are served.
 fn make_plan(edit connection: Connection, request: Request) -> List<Group> {
-  connection.reserve_memory(
-    (request.holdings.size + request.wishes.size) * memory_per_planned_region
-  )
-  groups = slots.run_when_free("plans", () => max_plans_at_once, 30s, () => {
+  region_count = request.holdings.size + request.wishes.size
+  connection.reserve_memory(region_count * memory_per_planned_region)
+  in_turn("plans", region_count, () => {
     // Regions with many neighbors can take more than was reserved, which then stops only the plan.
     busy_if_stopped(() => {
       store.read_state(database.state(), state => planning.plan(state.atlas, request))
     })
   })
+}
 
-  groups else fail Refusal.busy
+// Only a few requests work at once, and the others wait without using the processor. Each power of
+// ten has a line of its own, so small work never waits behind large work. `work` mustn't wait for a
+// client or for memory.
+fn in_turn<T>(kind: Str, size: Int, work: fn() -> T fails Refusal | error.Error) -> T {
+  line = "{kind} {max(size, 1).ilog10()}"
+  slots.run_when_free(line, () => max_turns_at_once, 30s, work) else fail Refusal.busy
 }
 
 fn busy_if_stopped<T: Copy + Owned>(work: concurrent fn() -> T fails Refusal | error.Error) -> T {
@@ -300,26 +309,36 @@ fn PlanSources.of_group(self, groups: [Group], at: Size) -> List<Source> {
   })
 }
 
-fn find_steps(edit connection: Connection, sources: [Source]) -> List<Step> {
+// Works out a group's steps, and passes them to `finish` within the same turn.
+fn with_steps<T>(
+  edit connection: Connection,
+  sources: [Source],
+  finish: fn(take List<Step>) -> T,
+) -> T {
   needed = sources.sum(source => source.pieces_needed())
-  if needed == 0 { return [] }
+  if needed == 0 { return finish([]) }
 
   listed = sources.sum(source => source.piece_count)
   reserve_or_refuse(edit connection, listed * memory_per_listed_piece + needed * memory_per_step)
-  busy_if_stopped(() => {
-    lists = sources.map(source => read_piece_list(source.region, source.edition))
-    serving.yielding(() => reuse.steps_for(sources, lists))
+  in_turn("steps", listed + sources.size * work_per_source, () => {
+    steps = busy_if_stopped(() => {
+      lists = sources.map(source => read_piece_list(source.region, source.edition))
+      serving.yielding(() => reuse.steps_for(sources, lists))
+    })
+
+    finish(steps)
   })
 }
 
 fn find_cost(edit connection: Connection, sources: [Source]) -> Cost {
-  steps = find_steps(edit connection, sources)
-  state = database.state()
-  serving.yielding(() => reuse.cost_of(state, steps))
+  with_steps(edit connection, sources, steps => {
+    state = database.state()
+    serving.yielding(() => reuse.cost_of(state, steps))
+  })
 }
 
 fn send_steps(edit connection: Connection, sources: [Source]) {
-  for step in find_steps(edit connection, sources) {
+  for step in with_steps(edit connection, sources, steps => steps) {
     if step.from is some(from) {
       connection.send(replies.copy_line(step, from, sources))
     } else {
