@@ -376,6 +376,51 @@ test "a large request waits for its turn or is told to try later, and a small on
   })
 }
 
+// ## The order of a region's crossings
+
+fn in_order(lines: [Text], is_reversed: Bool) -> Text {
+  if is_reversed { lines.reversed().join("") } else { lines.join("") }
+}
+
+test "after a border is changed back, the plan is the same in any order of the CROSS lines" {
+  reversed = each(0..8)  // It has a bit for each region.
+  with_server(() => {
+    sign_in("publisher")
+    for edition, (ab, to_c) in [(1, 1), (2, 2), (2, 1)] {
+      a = in_order(["CROSS b t {ab} 0\n", "CROSS c t {to_c} 0\n"], (reversed & 1) != 0)
+      b = in_order(["CROSS a t {ab} 0\n", "CROSS c t {to_c} 0\n"], (reversed & 2) != 0)
+      c = in_order(["CROSS a t {to_c} 0\n", "CROSS b t {to_c} 0\n"], (reversed & 4) != 0)
+      request = "PUBLISH {edition + 1}\nREGION a\n{a}REGION b\n{b}REGION c\n{c}END\n"
+      expect send("publisher", request) == "OK\n"
+    }
+
+    expect send("hiker", "PLAN\nHAVE a 1\nHAVE b 1\nHAVE c 1\nWANT a 2\nEND\n")
+      == "OK 1\nGROUP 1\n{moved("a 1 3", "")}{moved("b 1 3", "", "forced a t 2 0")}END\n"
+  })
+}
+
+fn two_trails(edition: Int, trails: [Str]) -> Text {
+  "PUBLISH {edition}\n"
+    + "REGION a\n{trails.map(trail => "CROSS b {trail} {edition} 0\n").join("")}"
+    + "REGION b\n{trails.map(trail => "CROSS a {trail} {edition} 0\n").join("")}"
+    + "END\n"
+}
+
+test "a reply names the first trail by name, and an edition can be sent again in another order" {
+  with_server(() => {
+    sign_in("publisher")
+    for trails in [["west"[..], "east"], ["east", "west"]] {
+      for edition in 1..=2 {
+        expect send("publisher", two_trails(edition, trails)) == "OK\n"
+      }
+
+      expect send("hiker", "PLAN\nHAVE a 1\nHAVE b 1\nWANT a\nEND\n")
+        == "OK 1\nGROUP 1\n{moved("a 1 2", "")}{moved("b 1 2", "", "forced a east 2 0")}END\n"
+      expect send("hiker", "PLAN\nHAVE a 1\nHAVE b 2\nEND\n") == "ERR torn a b east 1 0\n"
+    }
+  })
+}
+
 // ## Updates
 
 // What an update sends of a revision with these pieces, if it begins at `first`.
