@@ -201,6 +201,16 @@ pub fn Atlas.only_adds_to(self, before: Atlas) -> Bool {
     and @borders.all_changes(before.borders, ((_, edition), _, _) => edition > before.edition)
 }
 
+// Each revision that's new since `before` has its borders in the one order that depends only on
+// what they are. Those that an earlier build stored may not.
+pub spec fn Atlas.adds_in_order_to(self, before: Atlas) -> Bool {
+  every key: (Region, Edition) {
+    if before.borders.row(key) is none and @borders.row(key) is some(borders) {
+      maps.is_in_order(borders.value)
+    }
+  }
+}
+
 // The atlas is `before` with one more edition, which revises just these regions.
 pub spec fn Atlas.adds_to(self, before: Atlas, revised: Map<Region, Frozen<Borders>>) -> Bool {
   @edition == before.edition + 1 and every region: Region {

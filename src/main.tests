@@ -421,6 +421,29 @@ test "a reply names the first trail by name, and an edition can be sent again in
   })
 }
 
+test "neighbors and trails go in ASCII order, and then latitudes and longitudes as numbers" {
+  (first, second) = each(
+    ("n-1 t 0 0", "n0 a 0 0"),
+    ("n10 t 0 0", "n9 t 0 0"),
+    ("n9 t-z 5 5", "n9 t0 0 0"),
+    ("n9 t 9 5", "n9 t 10 0"),
+    ("n9 t -2 0", "n9 t -1 0"),
+    ("n9 t 0 9", "n9 t 0 10"),
+  )
+
+  crossings = in_order(["CROSS {first}\n", "CROSS {second}\n"], each(false, true))
+  neighbors = ["n-1", "n0", "n10", "n9"]
+  with_server(() => {
+    sign_in("publisher")
+    regions = neighbors.map(name => "REGION {name}\n").join("")
+    expect send("publisher", "PUBLISH 1\nREGION a\n{crossings}END\n") == "OK\n"
+    expect send("publisher", "PUBLISH 2\nREGION a\n{regions}END\n") == "OK\n"
+
+    holdings = neighbors.map(name => "HAVE {name} 2\n").join("")
+    expect send("hiker", "PLAN\nHAVE a 1\n{holdings}END\n") == "ERR torn a {first}\n"
+  })
+}
+
 // ## Updates
 
 // What an update sends of a revision with these pieces, if it begins at `first`.

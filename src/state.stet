@@ -84,6 +84,7 @@ pub State is saved_state.Stored {
 
     if not tx.skips_proof {
       proved require if before.is_valid() { after.is_valid() }
+      proved require after.atlas.adds_in_order_to(before.atlas)
     }
   }
 }
