@@ -16,6 +16,7 @@
 10. **I pay only for what I lack.** With REUSE, I'm never sent a piece that's among its group's sources, and COST is exactly what I'm sent. It's never more than it would be if the group's neighbors weren't sources.
 11. **I can list my regions in any order.** The order of my HAVE lines doesn't change a plan, and with REUSE it changes nothing in the reply.
 12. **Down means down.** I'm never told `ERR down` just because the server is short of memory.
+13. **I can list my crossings in any order.** The order of a region's CROSS lines in a new edition changes no reply to a hiker.
 
 ## Other rules
 - Anyone may read maps. Publishing takes a token.
@@ -32,6 +33,7 @@
 - With REUSE, a GOT is ignored if its region doesn't move, or its revision hadn't been published when the plan was made. Any other that counts more pieces than its revision has is `ERR bad`, in a PLAN too. `ERR torn` and `ERR unknown` come before that.
 - If several HAVE lines could be blamed for `ERR torn` or `ERR unknown`, the reply names the first by name with REUSE, and the first in the request without it.
 - With REUSE, a group needs the lists of pieces of its planned editions and of its sources, even of a neighbor that it copies nothing from. It needs none if its GOTs leave nothing to send or copy, and a GOT of 0 pieces is no source.
+- If a region has several crossings that could be blamed for `ERR torn`, the reply names the first in their stored order, to a publisher too.
 - A request may name a region only once in each kind of line. A PUBLISH needs at least one region, but a region may have no pieces.
 - A PUBLISH of an existing edition is `OK` if that edition has each of its regions exactly as sent, and otherwise `ERR edition`.
 - A request of 1,000 lines or more is told `ERR busy` at once if clients are using half of their room. That's three quarters of the memory limit, less the stored data.

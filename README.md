@@ -108,7 +108,7 @@ A GOT is ignored if its region doesn't move, or its revision was never published
 Each of these is answered by `OK`. A PUT or a PUBLISH is on disk by then, and is safe to send again.
 - `AUTH token` comes first.
 - `PUT size checksum`, then that many bytes and a LF, stores a piece. If it's already stored, the answer is `OK` only if the stored copy can be read and matches its checksum, and otherwise `ERR down`.
-- `PUBLISH edition` adds the next edition. For each region that it revises, send `REGION region`, a `CROSS neighbor crossing` for each of its crossings, and a `PIECE checksum` for each of its pieces in order. Then send `END`. If a crossing changes, both of its regions have to be in the edition.
+- `PUBLISH edition` adds the next edition. For each region that it revises, send `REGION region`, a `CROSS neighbor crossing` for each of its crossings, and a `PIECE checksum` for each of its pieces in order. Then send `END`. If a crossing changes, both of its regions have to be in the edition. The order of a region's CROSS lines doesn't matter, since they're stored by neighbor and then by trail, in ASCII order, and then by latitude and longitude. An edition that an earlier build stored keeps the order in which it was sent.
 
 ### Errors
 | Reply | Meaning |
@@ -180,6 +180,7 @@ A PUT doesn't mend it, and the cure is a backup. Small pieces that are stored ne
 **Proved of every change to the saved data** (`State.rules` in src/state.stet):
 - The atlas stays joined as of each of its editions, and knows each region's newest. The proofs above rely on this.
 - No piece or revision is changed or removed, and no revision is added to an earlier edition. These are also checked as each change runs.
+- A new revision's crossings are stored sorted, however they were sent. That no reply then depends on their order is only tested.
 - Each stored piece matches its checksum, and each revision's pieces are all stored.
 
 It's also proved that a PUBLISH which succeeds leaves the atlas with the borders and the lists of pieces that were parsed from it, that an edition is refused as torn only if it is, and that a connection changes nothing until the library has accepted its token.

@@ -48,13 +48,38 @@ pub spec fn border_in(borders: Frozen<Borders>, neighbor: Region) -> Set<Crossin
 // them as they're stored, so their order can decide a plan, and which crossing a reply names.
 pub spec fn is_in_order(borders: Borders) -> Bool {
   (every at in 1..borders.size { borders.key_at(at - 1) <= borders.key_at(at) })
-    and every _, crossings in borders {
-      every at in 1..crossings.size { comes_first(crossings.key_at(at - 1), crossings.key_at(at)) }
-    }
+    and every _, crossings in borders { is_sorted(crossings) }
+}
+
+spec fn is_sorted(crossings: Set<Crossing>) -> Bool {
+  every at in 1..crossings.size { comes_first(crossings.key_at(at - 1), crossings.key_at(at)) }
 }
 
 spec fn comes_first(a: Crossing, b: Crossing) -> Bool {
   (a.trail, a.latitude, a.longitude) <= (b.trail, b.latitude, b.longitude)
+}
+
+pub fn sorted_borders(borders: Borders) -> Borders {
+  claim result == borders and is_in_order(result)
+
+  neighbors = borders.keys().sorted()
+  var sorted: Borders = Map()
+  for done, neighbor in neighbors {
+    invariant sorted.size == done and every at in 0..done { sorted.key_at(at) == neighbors[at] }
+    invariant every region, crossings in sorted {
+      borders.get(region) == some(crossings) and is_sorted(crossings)
+    }
+
+    sorted[neighbor] = sorted_crossings(borders[neighbor])
+  }
+
+  sorted
+}
+
+fn sorted_crossings(crossings: Set<Crossing>) -> Set<Crossing> {
+  claim result == crossings and is_sorted(result)
+
+  Set.of(crossings.keys().sorted_by(it => (it.trail[..], it.latitude, it.longitude)))
 }
 
 // Any two of the map's regions list the same crossings between them. A trail may end at the border

@@ -109,6 +109,7 @@ pub fn State.publish(edit self, edition: Edition, drafts: Map<Region, Draft>) {
   claim if succeeds and (old self).is_valid() { @is_valid() }
   claim if succeeds { @has_pieces_of(old self) and @keeps_data_of(old self) }
   claim if succeeds { identical(@atlas, old @atlas) or @atlas.follows(old @atlas) }
+  claim if succeeds { @atlas.adds_in_order_to(old @atlas) }
   claim if succeeds {
     every region, draft in drafts { @stores(region, edition, draft) }
   }
@@ -123,11 +124,16 @@ pub fn State.publish(edit self, edition: Edition, drafts: Map<Region, Draft>) {
 fn borders_of_drafts(drafts: Map<Region, Draft>) -> Map<Region, Frozen<Borders>> {
   claim every region, _ in result { drafts.has(region) }
   claim every region, draft in drafts {
-    result.get(region) is some(borders) and borders.value == draft.borders
+    result.get(region) is some(borders)
+      and borders.value == draft.borders
+      and maps.is_in_order(borders.value)
   }
 
   var revised = Map<Region, Frozen<Borders>>()
-  for region, draft in drafts { revised[region] = Frozen.of(draft.borders) }
+  for region, draft in drafts {
+    revised[region] = Frozen.of(maps.sorted_borders(draft.borders))
+  }
+
   revised
 }
 
