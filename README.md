@@ -68,7 +68,7 @@ Both are answered by `OK group-count`, and for each group `GROUP number` and its
 
 PLAN then sends `END`. UPDATE first sends each group's pieces, followed by `READY number`. A piece is `PIECE region index size checksum`, counting from 0, and then that many bytes and a LF. A region's data is its pieces, one after another. Once a group is ready, the device checks its checksums, and switches on all of its regions at once. Any groups may be switched on, in any order.
 
-**To resume,** send UPDATE again, with what the device holds now and a GOT for each region that it has pieces of. A request takes one GOT for a region, so a device with pieces of two unfinished editions names just one. To be sure of finishing the same plan, replace the wishes with a WANT for each remaining move at its `to` edition. The server keeps no session, and never removes an edition, so that works after any delay. The first wishes may lead to other editions, once a newer edition has appeared or a group has been switched on. Without REUSE, their pieces start again from 0.
+**To resume** after a reset, an `ERR busy` or any other interruption, send UPDATE again, with what the device holds now and a GOT for each region that it has pieces of. A request takes one GOT for a region, so a device with pieces of two unfinished editions names just one. To be sure of finishing the same plan, replace the wishes with a WANT for each remaining move at its `to` edition. The server keeps no session, and never removes an edition, so that works after any delay. The first wishes may lead to other editions, once a newer edition has appeared or a group has been switched on. Without REUSE, their pieces start again from 0.
 
 ### Sending only what the device lacks
 Say that ridge's edition 1 has the pieces A B C D, and edition 2 has A X B C D. X has 500 bytes, and the others 1,000. An UPDATE with `HAVE ridge 1`, `WANT ridge 2` and `REUSE` gets:
@@ -124,7 +124,9 @@ Each of these is answered by `OK`. A PUT or a PUBLISH is on disk by then, and is
 | `ERR denied` | The token is wrong or missing. The connection is closed. |
 | `ERR down` | The store failed or is damaged, perhaps partway through an update, and a write may or may not have been saved. It never means just a lack of memory. The connection is closed. |
 
-The limits are 10,000 regions, 1,000 crossings and 65,536 pieces in a revision, 64 KiB in a piece, 512 bytes in a line, and 250,000 lines between a command and its END. A request has two minutes to arrive, and a client that's silent or stops reading for a minute is dropped.
+The limits are 10,000 regions, 1,000 crossings and 65,536 pieces in a revision, 64 KiB in a piece, 512 bytes in a line, and 250,000 lines between a command and its END. A request has two minutes to arrive, and a client that's silent for a minute is dropped.
+
+**A device that reads too slowly is reset, as if it had stopped.** Its system only reports what it has read in steps of up to about 360 KB, and the server waits a minute for each step. So a device should read at least 6 KB/s. On loopback, a steady 4 KB/s is enough, and 2 KB/s isn't. While the server is short of memory, it waits just 2 to 8 s for a step of a large reply. **After any reset, a device should resume,** with a GOT for the whole pieces that it has.
 
 With REUSE, the server sets aside 128 bytes of memory for each piece of a group's held, GOT and planned revisions and of its neighbors, and 128 more for each that's still to come. That's 24 MiB for a held region of 65,536 pieces, and 8 MiB for each neighbor of that size. It does that for one group at a time, and says `ERR busy` if there's no room. A device that keeps being told so can ask without REUSE.
 

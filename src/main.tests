@@ -525,6 +525,22 @@ test "an update resumes after any piece, despite a restart and a newer edition" 
   })
 }
 
+test "a download whose reading isn't seen for a minute is reset, and can be resumed" {
+  with_atlas(() => {
+    large = ["a", "b", "c"].map(letter => letter.repeat(65_536))
+    pieces = large.map(piece => piece[..])
+    expect send("publisher", "PUBLISH 4\nREGION moor\n{put_pieces(pieces)}END\n") == "OK\n"
+
+    pause = each(55s, 65s)
+    _ = scenarios.write_bytes_until("slow", "UPDATE\nWANT moor\nEND\n", 0s, _ => true)
+    scenarios.wait(pause)
+    rest = write_bytes("slow", "", 10s)
+    expect rest.bytes().ends_with("READY 1\nEND\n") == (pause < 1m)
+    expect send("again", "UPDATE\nWANT moor 4\nGOT moor 4 1\nEND\n")
+      .ends_with("wished\n{sent("moor", pieces, 1)}READY 1\nEND\n")
+  })
+}
+
 test "pieces of another edition or an unplanned region aren't counted as received" {
   with_atlas(() => {
     expect send("hiker", "UPDATE\nGOT ridge 1 1\nGOT moor 2 9\n{first_request}") == first_update()
