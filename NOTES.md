@@ -1,7 +1,7 @@
 # Notes
 
 ## Open questions
-- **Should a group copy from a neighbor that another group of the same plan moves?** The ticket on neighbors makes no exception for one, but rule 9 rules it out: once that other group is switched on, the neighbor's held edition is gone. So such a neighbor is no source, and the pieces that only it has are sent. To copy them, devices would have to keep old editions until the whole update is done. A device can get the saving today by updating one group, and then asking for the next.
+None.
 
 ## Rules that must always hold
 1. **My trails join.** Whichever groups of an update I have switched on, all neighboring regions on my device agree about their shared crossings.
@@ -46,6 +46,7 @@
 
 ### Limits that the owner has accepted
 - After a detour is undone, a plan may have a region too many. The map still joins. Say that a, b and c all border one another, and d borders c. Edition 2 reroutes a–c and detours b–c, edition 3 reroutes a–b, and edition 4 undoes the detour and reroutes c–d. A device at edition 1 that wishes for a is sent all four, though a 3, b 3 and c 2 would join.
+- A neighbor that another group of the same plan moves is no source, so the pieces that only it has are sent. A device can get that saving by updating one group, and then asking for the next.
 - A request takes one GOT for a region. A device with pieces of two unfinished editions names just one, and may be sent pieces that it has in the other.
 - A client has no quota, for plans or for memory. Enough unfinished downloads or requests make every request of 1,000 lines or more `ERR busy`, a publisher's too, while small updates go on.
 - Old borders stay in memory for good, so publishing stops once they fill half of it, until the limit is raised.
