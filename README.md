@@ -132,7 +132,7 @@ With REUSE, the server sets aside 128 bytes of memory for each piece of a group'
 
 Without REUSE, a plan's work grows with the borders and the histories of the regions that it names. **With REUSE, it also grows with the pieces of each group's planned revisions and sources, added up over the groups.** A neighbor counts again for each group that borders it, and an UPDATE does that work twice. So 900 groups that each border eight held regions of 65,536 pieces take about 10 s, where they'd take 0.01 s without REUSE.
 
-Requests take turns at planning, and with REUSE at each group. They wait only for work of about their own size, so a small update isn't held up by heavy ones, unless it has to wait for memory that they've set aside. One that gets no turn in 30 s is told `ERR busy`. The work goes on after a client hangs up, since it may only have closed its sending side.
+Requests take turns at planning, and with REUSE at each group. A plan waits only for plans that name about as many regions, and a group for groups with about as many pieces. So a small update isn't held up by heavy ones, unless it has to wait for memory that they've set aside. One that gets no turn in 30 s is told `ERR busy`. The work goes on after a client hangs up, since it may only have closed its sending side.
 
 Every revision's borders stay in memory, at 100 to 400 bytes for each crossing and each region. Once they and the store's caches would fill half of the memory limit, which is `STET_MEMORY` or else the machine's, a new piece or edition gets `ERR busy`, and the log says to raise the limit. The rest is needed to serve hikers and to start again. An edition also needs room while it's being saved, so a large one may get `ERR busy` sooner: 10,000 regions of 23 pieces need a limit of about 120 MB, even on an empty server. If trying later doesn't help, raise the limit, or revise fewer regions at once.
 
@@ -205,7 +205,7 @@ The proofs take the store's and the token library's word for what they do. They 
 - What a stranger is told doesn't depend on the publishers' tokens or names, and a token isn't logged or saved. Timing isn't tested.
 - The work of choosing editions and groups grows only in step with the borders and histories of the regions that a request names. It's written to read each of their revisions at most nine times as it chooses editions, and test/staircase.py times the worst request that's known. There's no limit on how often a client may ask.
 - A small update is complete within a second, while 60 callers' heavy requests are being worked out. test/heavy_reuse.py tries seven kinds of those.
-- A write that runs out of memory is told `ERR busy`, and nobody is told `ERR down` while the store is sound. test/random_shortage.py draws editions, limits and crowds.
+- A write that runs out of memory is told `ERR busy`, and a lack of memory gets nobody `ERR down`. test/random_shortage.py draws editions, limits and crowds.
 - A large request that finds the server short of memory, or gets no turn in 30 s, is told `ERR busy`. Hundreds of unfinished downloads or short requests can still fill a small server's memory, and some clients, even publishers, are then reset with no reply.
 
 ## The code
