@@ -14,34 +14,27 @@ None.
 8. **OK means that it's there.** If my PUT is answered `OK`, the server has a sound copy of that piece at that moment.
 9. **I can make every COPY.** Whichever other groups I've switched on or thrown away, each COPY names pieces that are on my device, and I end up with exactly the publisher's bytes.
 10. **I pay only for what I lack.** With REUSE, I'm never sent a piece that's among its group's sources, and COST is exactly what I'm sent. It's never more than it would be if the group's neighbors weren't sources.
-11. **I can list my regions in any order.** The order of my HAVE lines doesn't change a plan, and with REUSE it changes nothing in the reply.
+11. **I can list things in any order.** The order of my HAVE lines doesn't change a plan, and with REUSE it changes nothing in the reply. The order of a region's CROSS lines in a new edition changes no reply to a hiker.
 12. **Down means down.** I'm never told `ERR down` just because the server is short of memory.
-13. **I can list my crossings in any order.** The order of a region's CROSS lines in a new edition changes no reply to a hiker.
 
 ## Other rules
 - Anyone may read maps. Publishing takes a token.
-- Any of an update's groups may be switched on, in any order.
 - A forced neighbor moves to the edition that mends the border and upsets the fewest of its other borders, and the oldest of those. The choice looks only at that region's own borders. If working out one plan moves a region more than eight times, it then just takes the oldest edition that mends the border. That bounds a plan's work without refusing any request, and only matters where a border was changed back.
 - If the device's map is torn before the update, the request is refused, and the reply names the crossing. The device can drop one of the two regions, and wish for it again.
 - In planning, two regions are neighbors if either lists a crossing to the other. A trail that's renamed counts as a changed crossing.
 - A crossing may lead to a region that hasn't been published. That region has to meet it when it is.
 - A region that the device neither holds nor wishes for is never added, and a mismatch isn't followed through it.
 - A wish for the held edition or an older one moves nothing. If another wish forces that region, it's reported as forced.
-- Groups come in the order of the wishes that lead to them. The order of a request's lines doesn't change which regions move together, or how far.
+- The order of a request's lines doesn't change which regions move together, or how far, but groups come in the order of the wishes that lead to them. Where several things could be blamed for `ERR torn` or `ERR unknown`, the reply names the first. For that, HAVE lines go by name with REUSE and in the request's order without it, and a region's crossings go in their stored order, for a publisher too.
 - Without REUSE, a region that moves is sent whole, even if it shares pieces with the held edition.
-- Without REUSE, a GOT for an edition that isn't in the plan is ignored. In an UPDATE, one that counts more pieces than the planned edition has is `ERR bad`.
-- With REUSE, a GOT is ignored if its region doesn't move, or its revision hadn't been published when the plan was made. Any other that counts more pieces than its revision has is `ERR bad`, in a PLAN too. `ERR torn` and `ERR unknown` come before that.
-- If several HAVE lines could be blamed for `ERR torn` or `ERR unknown`, the reply names the first by name with REUSE, and the first in the request without it.
+- Without REUSE, a GOT counts only in an UPDATE, and only for a planned edition. With REUSE, it counts in a PLAN too, for any revision of a moving region that had been published when the plan was made. One that counts, and gives more pieces than its revision has, is `ERR bad`, though `ERR torn` and `ERR unknown` come before that. Every other GOT is ignored.
 - With REUSE, a group needs the lists of pieces of its planned editions and of its sources, even of a neighbor that it copies nothing from. It needs none if its GOTs leave nothing to send or copy, and a GOT of 0 pieces is no source.
-- If a region has several crossings that could be blamed for `ERR torn`, the reply names the first in their stored order, to a publisher too.
 - A request may name a region only once in each kind of line. A PUBLISH needs at least one region, but a region may have no pieces.
 - A PUBLISH of an existing edition is `OK` if that edition has each of its regions exactly as sent, and otherwise `ERR edition`.
 - A request of 1,000 lines or more is told `ERR busy` at once if clients are using half of their room. That's three quarters of the memory limit, less the stored data.
 - Four plans run at once for each power of ten in their count of HAVEs and WANTs. So do four groups with REUSE, for each power of ten in their count of pieces, where each source adds 1,000.
 - A large reply waits for memory for up to a minute before it's `ERR busy`, and doesn't wait at all if the client has closed its sending side.
-- The sound copy behind a PUT's `OK` may be the one in memory, if the piece was stored or read lately.
-- A stored piece that can't be read, as on a disk that's too slow, is treated as a damaged one is, and the log gives the reason.
-- If a revision's list of pieces can't be read, the log gives the region and the edition.
+- A stored piece or a list of pieces that can't be read, as on a disk that's too slow, is treated as a damaged one is. The log gives the reason, and for a list, its region and edition.
 - Nothing is ever removed, not even a piece that no edition lists.
 
 ### Limits that the owner has accepted
