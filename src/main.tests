@@ -168,6 +168,18 @@ test "a refused edition changes nothing, and the reply says what to mend" {
   })
 }
 
+test "a repeated crossing counts once, and part of an edition can be sent again, but no more" {
+  with_server(() => {
+    sign_in("publisher")
+    a = "REGION a\nCROSS b t 1 0\n"
+    repeats = "CROSS b t 1 0\n".repeat(1_000)
+    expect send("publisher", "PUBLISH 1\n{a}{repeats}REGION b\nCROSS a t 1 0\nEND\n") == "OK\n"
+    expect send("publisher", "PUBLISH 1\n{a}END\n") == "OK\n"
+    expect send("publisher", "PUBLISH 1\n{a}REGION c\nEND\n") == "ERR edition 2\n"
+    expect send("publisher", "LIST\n") == "OK 1\nREGION a 1\nREGION b 1\nEND\n"
+  })
+}
+
 test "when two publishers send the same edition at once, one of them is refused" {
   with_server(() => {
     for name in ["coast", "ridge"] { sign_in(name) }
@@ -293,6 +305,8 @@ fn contents(pieces: [Str]) -> Text {
   checksums = pieces.flat_map(piece => copy sha256.sha256(piece)[..])
   "{pieces.sum(piece => piece.size)} {pieces.size} {checksum_of(checksums)}"
 }
+
+expect contents(["x"]).starts_with("1 1 0a325ca3") and contents([]).starts_with("0 0 e3b0c442")
 
 const first_request = "HAVE ridge 1\nHAVE valley 1\nWANT coast\nWANT ridge\nEND\n"
 
@@ -441,6 +455,16 @@ test "neighbors and trails go in ASCII order, and then latitudes and longitudes 
 
     holdings = neighbors.map(name => "HAVE {name} 2\n").join("")
     expect send("hiker", "PLAN\nHAVE a 1\n{holdings}END\n") == "ERR torn a {first}\n"
+  })
+}
+
+test "a torn edition is told its first crossing in stored order, and the connection carries on" {
+  with_server(() => {
+    sign_in("publisher")
+    expect send("publisher", "PUBLISH 1\nREGION a\nREGION b\nEND\n") == "OK\n"
+    crossings = "CROSS b west 1 0\nCROSS b east 10 0\nCROSS b east 9 0\n"
+    expect send("publisher", "PUBLISH 2\nREGION a\n{crossings}END\n") == "ERR torn a b east 9 0\n"
+    expect send("publisher", "LIST\n") == "OK 1\nREGION a 1\nREGION b 1\nEND\n"
   })
 }
 
@@ -728,6 +752,42 @@ test "hikers who reuse pieces at once are each told to copy only what they have"
     together =
       simulate(only: [], () => tasks.map_index(requests.size, i => send("hiker-{i}", requests[i])))
     expect together == alone and Set.of(alone).size == requests.size
+  })
+}
+
+// Editions 1 and 2 each reroute the trail between a, whose one piece is "x", and b, which has none.
+fn with_empty_neighbor(scenario: fn()) {
+  with_server(() => {
+    sign_in("publisher")
+    for edition in 1..=2 {
+      a = "REGION a\nCROSS b t {edition} 0\n{put_pieces(["x"])}"
+      b = "REGION b\nCROSS a t {edition} 0\n"
+      expect send("publisher", "PUBLISH {edition}\n{a}{b}END\n") == "OK\n"
+    }
+
+    scenario()
+  })
+}
+
+test "an unknown region or a torn map is reported before a GOT that counts too many pieces" {
+  request = each("UPDATE", "UPDATE\nREUSE", "PLAN\nREUSE") + "\nWANT a\nGOT a 2 2\n"
+  with_empty_neighbor(() => {
+    expect send("hiker", "{request}WANT z\nEND\n") == "ERR unknown z\n"
+    expect send("hiker", "{request}HAVE a 1\nHAVE b 2\nEND\n") == "ERR torn a b t 1 0\n"
+    reply = write_bytes("hiker", "{request}END\n", 10s)
+    expect reply.bytes() == "ERR bad\n" and reply.is_closed()
+  })
+}
+
+test "a region with no pieces costs nothing, and may force one that's all copied" {
+  with_empty_neighbor(() => {
+    expect_one_group(
+      "HAVE a 1\nHAVE b 1\nWANT b\n",
+      "{moved("b 1 2", "")}MOVE a 1 2 {contents(["x"])} forced b t 2 0\n",
+      "0 0",
+      "COPY a 0 1 a 1 0 {checksum_of(sha256.sha256("x"))}\n",
+    )
+    expect_one_group("WANT b\n", moved("b - 2", ""), "0 0", "")
   })
 }
 
@@ -1030,6 +1090,25 @@ test "a malformed request closes the connection, and the lines after it aren't r
     ] {
       expect is_closed_after("AUTH {token}\n{request}\nAUTH {token}\n", "OK\nERR bad\n")
     }
+  })
+}
+
+test "requests that are sent at once are answered in order, up to a wrong token" {
+  with_server(() => {
+    requests = "AUTH {token}\nLIST\n{put_request("x")}PLAN\nWANT a\nEND\n"
+      + "PUBLISH 1\nREGION a\nPIECE {checksum_of("x")}\nEND\nAUTH guess\nLIST\n"
+    expect is_closed_after(requests, "OK\nOK 0\nEND\nOK\nERR unknown a\nOK\nERR denied\n")
+  })
+}
+
+test "a request may have extra spaces, leading zeros and checksums in capitals" {
+  with_server(() => {
+    sign_in("publisher")
+    capitals = checksum_of("x").upper_ascii()
+    expect send("publisher", "PUT 1 {capitals}\nx\n") == "OK\n"
+    expect send("publisher", "PUBLISH  01\n REGION a \nPIECE {capitals}\n END \n") == "OK\n"
+    expect send("hiker", "UPDATE\nWANT a 001\nEND\n")
+      == "OK 1\nGROUP 1\nMOVE a - 1 {contents(["x"])} wished\n{sent("a", ["x"])}READY 1\nEND\n"
   })
 }
 
