@@ -6,6 +6,7 @@ import sim
 import tasks
 import server/scenarios { checkpoint, count_writes_containing, send_sigterm, write_bytes }
 import server/slots
+import ./turns
 
 with scenarios
 
@@ -348,12 +349,15 @@ test "a plan that's made during a publication has all of that edition or none of
   })
 }
 
-// Others have every turn in this line for the server's first 45 s.
-fn with_turns_taken(line: Str, scenario: fn()) {
+// Others have every turn for such work, for the server's first 45 s.
+fn with_turns_taken(work: turns.Work, scenario: fn()) {
   scenarios.run(
     () => with slots.Slots = slots.SlotTable.new() {
       tasks.cancel_when(main, () => {
-        _ = tasks.map_index(4, _ => slots.run_when_free(line, () => 4, 1s, () => tasks.sleep(45s)))
+        _ = tasks.map_index(4, _ => {
+          turns.in_turn(work, () => tasks.sleep(45s)) catch _ { panic("the line was empty") }
+        })
+
         _ = tasks.sleep(forever)
       })
     },
@@ -363,7 +367,7 @@ fn with_turns_taken(line: Str, scenario: fn()) {
 }
 
 test "a hiker who can't get a turn at planning is told to try later, and can" {
-  with_turns_taken("plans 0", () => {
+  with_turns_taken(:plan(0), () => {
     expect write_bytes("hiker", "PLAN\nEND\n", 35s).bytes() == "ERR busy\n"
     expect send("hiker", "LIST\n") == "OK 0\nEND\n"
     expect write_bytes("hiker", "PLAN\nEND\n", 35s).bytes() == "OK 0\nEND\n"
@@ -371,8 +375,9 @@ test "a hiker who can't get a turn at planning is told to try later, and can" {
 }
 
 test "a large request waits for its turn or is told to try later, and a small one doesn't wait" {
-  (line, lines) = each(("plans 1", "WANT ridge\n"), ("steps 4", "REUSE\nWANT ridge\n"))
-  with_turns_taken(line, () => {
+  (work, lines) =
+    each((turns.Work.plan(11), "WANT ridge\n"), (turns.Work.steps(11, 1), "REUSE\nWANT ridge\n"))
+  with_turns_taken(work, () => {
     sign_in("publisher")
     var edition = "PUBLISH 1\nREGION ridge\n{put_pieces(["r1"])}", holdings = ""
     for at in 0..10 { edition.add("CROSS n{at} path 0 0\n") }

@@ -11,7 +11,6 @@ import server/config
 import server/listener { Connection }
 import server/rules
 import server/saved_state
-import server/slots
 import server/store
 import ./groups { Group }
 import ./maps { Edition, Editions, Region }
@@ -22,11 +21,10 @@ import ./replies
 import ./requests
 import ./reuse { Cost, Source, Step }
 import ./state { database, Draft, State }
+import ./turns
 
 const max_line_size = 512
 const max_request_lines = 250_000
-const max_turns_at_once = 4    // For each kind and size of work.
-const work_per_source = 1_000  // Reading a list takes as long as going through this many pieces.
 const lines_per_memory_check = 1_000
 
 // Near the memory limit, a connection that allocates is reset with no reply. So a large reply
@@ -45,7 +43,8 @@ pub const options: listener.Options = listener.Options {
   request_read_timeout: 2m,
   shutdown_timeout: 4s,
 
-  // Heavy work waits in `in_turn`. The listener's own line would put small requests behind it.
+  // Heavy work waits in `turns.in_turn`. The listener's own line would put small requests behind
+  // it.
   queues_new_callers: false,
 }
 
@@ -176,20 +175,12 @@ fn read_request(edit connection: Connection) -> Request {
 fn make_plan(edit connection: Connection, request: Request) -> List<Group> {
   region_count = request.holdings.size + request.wishes.size
   connection.reserve_memory(region_count * memory_per_planned_region)
-  in_turn("plans", region_count, () => {
+  turns.in_turn(:plan(region_count), () => {
     // Regions with many neighbors can take more than was reserved, which then stops only the plan.
     busy_if_stopped(() => {
       store.read_state(database.state(), state => planning.plan(state.atlas, request))
     })
   })
-}
-
-// Only a few requests work at once, and the others wait without using the processor. Each power of
-// ten has a line of its own, so small work never waits behind large work. `work` mustn't wait for a
-// client or for memory.
-fn in_turn<T>(kind: Str, size: Int, work: fn() -> T fails Refusal | error.Error) -> T {
-  line = "{kind} {max(size, 1).ilog10()}"
-  slots.run_when_free(line, () => max_turns_at_once, 30s, work) else fail Refusal.busy
 }
 
 fn busy_if_stopped<T: Copy + Owned>(work: concurrent fn() -> T fails Refusal | error.Error) -> T {
@@ -320,7 +311,7 @@ fn with_steps<T>(
 
   listed = sources.sum(source => source.piece_count)
   reserve_or_refuse(edit connection, listed * memory_per_listed_piece + needed * memory_per_step)
-  in_turn("steps", listed + sources.size * work_per_source, () => {
+  turns.in_turn(:steps(sources.size, listed), () => {
     steps = busy_if_stopped(() => {
       lists = sources.map(source => read_piece_list(source.region, source.edition))
       serving.yielding(() => reuse.steps_for(sources, lists))
