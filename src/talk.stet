@@ -3,9 +3,7 @@
 import codec
 import error
 import net
-import runtime
 import serving
-import tasks
 import server/auth_throttle
 import server/config
 import server/listener { Connection }
@@ -14,6 +12,7 @@ import server/saved_state
 import server/store
 import ./groups { Group }
 import ./maps { Edition, Editions, Region }
+import ./memory
 import ./pieces { Checksum, Piece, PieceSize }
 import ./planning { Request }
 import ./refusal { Refusal }
@@ -25,19 +24,6 @@ import ./turns
 
 const max_line_size = 512
 const max_request_lines = 250_000
-const lines_per_memory_check = 1_000
-
-// Near the memory limit, a connection that allocates is reset with no reply. So a large reply
-// reserves its memory first, and is told `ERR busy` if that doesn't come free. A reservation lasts
-// until the connection sends, or waits for input.
-const memory_per_planned_region = 2_048  // Its part of a plan, and the lines that describe that.
-const memory_per_listed_piece = 128  // Its checksum, as it's read from disk and copied.
-const memory_per_step = 128  // With REUSE, each piece that a device needs may be a step.
-
-// Borders take up to half as much memory again when they're read back at startup. So what's stored
-// may fill only half of the limit, and not the three quarters that the store would allow.
-const max_stored_percent = 50
-const memory_per_stored_line = 512  // A PUT, a REGION or a CROSS, with the longest names.
 
 pub const options: listener.Options = listener.Options {
   request_read_timeout: 2m,
@@ -119,7 +105,7 @@ fn answer_request(
     :put(size, checksum) => put(edit connection, publisher else fail Refusal.denied, size, checksum)
     :publish(edition) => publish(edit connection, publisher else fail Refusal.denied, edition)
     :list => {
-      connection.reserve_memory(database.state().atlas.newest_editions.size() * max_line_size)
+      memory.reserve_for_listing(edit connection, database.state().atlas.newest_editions.size())
       connection.send(replies.listing(database.state().atlas))
     }
     :plan => {
@@ -135,25 +121,13 @@ fn answer_request(
 // Passes the rest of a request's lines to `add_line`, up to its END.
 fn read_lines(edit connection: Connection, add_line: fn([u8]) fails Refusal) {
   for count in 0..=max_request_lines {
-    if count > 0 and count % lines_per_memory_check == 0 and not has_room_to_read() {
-      fail listener.EndReason.full
-    }
-
+    memory.check_room_to_read(count)
     line = connection.read_line(max_line_size)
     if requests.is_end(line) { return }
     add_line(line)
   }
 
   fail Refusal.bad
-}
-
-// Requests may fill half of the room that stored data leaves, and answering them takes the rest.
-// One that finds no room doesn't wait for any, since it would hold on to what it has read.
-fn has_room_to_read() -> Bool {
-  limit = runtime.read(:memory_limit) else return true
-  used = runtime.read(:memory) else return true
-  stored = runtime.read(:memory_long_lived) else return true
-  used - stored < (serving.Split.large.of(limit) - stored) / 2
 }
 
 // ## Hikers
@@ -174,25 +148,13 @@ fn read_request(edit connection: Connection) -> Request {
 // A plan is made from one snapshot of the atlas, while other clients are served.
 fn make_plan(edit connection: Connection, request: Request) -> List<Group> {
   region_count = request.holdings.size + request.wishes.size
-  connection.reserve_memory(region_count * memory_per_planned_region)
+  memory.reserve_for_plan(edit connection, region_count)
   turns.in_turn(:plan(region_count), () => {
     // Regions with many neighbors can take more than was reserved, which then stops only the plan.
-    busy_if_stopped(() => {
+    memory.isolated(:planning, () => {
       store.read_state(database.state(), state => planning.plan(state.atlas, request))
     })
   })
-}
-
-fn busy_if_stopped<T: Copy + Owned>(work: concurrent fn() -> T fails Refusal | error.Error) -> T {
-  tasks.isolated(work) catch tasks.StopReport(report) {
-    if report.reason is :panic { panic("planning panicked") }
-    fail Refusal.busy
-  }
-}
-
-// Partway through a reply, the listener would reset the connection rather than say goodbye.
-fn reserve_or_refuse(edit connection: Connection, bytes: Int) {
-  connection.reserve_memory(bytes) catch :full { fail Refusal.busy }
 }
 
 // Each group's steps are worked out for its cost, and again as it's sent. So a request takes no
@@ -240,7 +202,7 @@ fn check_progress(request: Request, groups: [Group]) {
 
 fn send_pieces(edit connection: Connection, region: Region, edition: Edition, first: Size) {
   piece_count = database.state().contents_of(region, edition).piece_count
-  reserve_or_refuse(edit connection, piece_count * memory_per_listed_piece)
+  memory.reserve_for_pieces(edit connection, piece_count)
 
   checksums = read_piece_list(region, edition)
   for index in first..checksums.size {
@@ -295,7 +257,7 @@ fn find_sources(request: Request, groups: [Group]) -> PlanSources {
 // Thousands of groups may have the same neighbors, so those are listed for one group at a time.
 fn PlanSources.of_group(self, groups: [Group], at: Size) -> List<Source> {
   state = database.state()
-  busy_if_stopped(() => {
+  memory.isolated(:reuse, () => {
     @own[at] + serving.yielding(() => reuse.neighbors_of(state, @staying, groups[at]))
   })
 }
@@ -310,9 +272,9 @@ fn with_steps<T>(
   if needed == 0 { return finish([]) }
 
   listed = sources.sum(source => source.piece_count)
-  reserve_or_refuse(edit connection, listed * memory_per_listed_piece + needed * memory_per_step)
+  memory.reserve_for_pieces(edit connection, listed, step_count: needed)
   turns.in_turn(:steps(sources.size, listed), () => {
-    steps = busy_if_stopped(() => {
+    steps = memory.isolated(:reuse, () => {
       lists = sources.map(source => read_piece_list(source.region, source.edition))
       serving.yielding(() => reuse.steps_for(sources, lists))
     })
@@ -365,8 +327,10 @@ fn put(edit connection: Connection, _by: Publisher, size: PieceSize, checksum: C
 // Returns false if the piece is already on disk, as it may be after a race with another publisher.
 fn store_if_new(piece: Piece) -> Bool {
   if database.state().has_piece(piece.checksum) { return false }
-  check_room_to_store(1)
-  fail_if_stopped(() => database.change(rules.no_caller(), (state, _) => state.add_piece(piece)))
+  memory.check_room_to_store(1)
+  memory.isolated(:change, () => {
+    database.change(rules.no_caller(), (state, _) => state.add_piece(piece))
+  })
 }
 
 fn publish(edit connection: Connection, by: Publisher, edition: Edition) {
@@ -374,33 +338,13 @@ fn publish(edit connection: Connection, by: Publisher, edition: Edition) {
   read_lines(edit connection, line => requests.add_draft_line(edit drafts, line))
   if drafts.is_empty() { fail Refusal.bad }
   if edition > database.state().atlas.edition {
-    check_room_to_store(drafts.map((_, draft) => 1 + draft.crossing_count()).sum())
+    memory.check_room_to_store(drafts.map((_, draft) => 1 + draft.crossing_count()).sum())
   }
 
-  fail_if_stopped(() => {
+  memory.isolated(:change, () => {
     database.change(rules.no_caller(), (state, _) => state.publish(edition, drafts))
   })
 
   Log.line("{by.name} published edition {edition}")
   connection.send("OK\n")
-}
-
-// A change that reads a damaged row or runs out of memory stops its caller, which would reset the
-// connection. Whatever stopped it, it may or may not have been saved.
-fn fail_if_stopped<T: Copy + Owned>(change: concurrent fn() -> T fails Refusal | error.Error) -> T {
-  tasks.isolated(change) catch tasks.StopReport(report) {
-    cause: error.Cause = if report.reason is :memory { :no_memory } else { :unknown }
-    fail error.outcome_unknown("a change was stopped ({report.reason})", cause, :app)
-  }
-}
-
-fn check_room_to_store(line_count: Int) {
-  pages = (line_count * memory_per_stored_line).ceil_div(4_096)
-  if serving.lasts_past(max_stored_percent, pages) {
-    fail error.failed(
-      "a write was refused, to leave room for a restart: raise STET_MEMORY",
-      :no_memory,
-      :app,
-    )
-  }
 }
