@@ -1,29 +1,26 @@
 // Handles one connection. A write gets its reply only once it's safely on disk, and a read sees
 // only what's on disk.
-import codec
 import error
 import net
 import serving
 import server/auth_throttle
 import server/config
 import server/listener { Connection }
-import server/rules
 import server/saved_state
 import server/store
 import ./groups { Group }
+import ./lines
 import ./maps { Edition, Editions, Region }
 import ./memory
-import ./pieces { Checksum, Piece, PieceSize }
 import ./planning { Request }
+import ./publishers { Publisher }
 import ./refusal { Refusal }
 import ./replies
 import ./requests
 import ./reuse { Cost, Source, Step }
-import ./state { database, Draft, State }
+import ./state { database }
+import ./stored
 import ./turns
-
-const max_line_size = 512
-const max_request_lines = 250_000
 
 pub const options: listener.Options = listener.Options {
   request_read_timeout: 2m,
@@ -38,12 +35,9 @@ pub const options: listener.Options = listener.Options {
 // reply may be partly sent. It outlasts a connection that the runtime stops.
 const is_publishing = serving.Note.new(:connection)
 
-// Shows that this connection has given a publisher's token.
-check Publisher { name: Text }
-
 spec fn has_given_token() -> Bool { auth_throttle.verify_token_text returned :valid(_) }
 
-pub fn handle_connection(edit connection: Connection, publishers: config.Tokens) {
+pub fn handle_connection(edit connection: Connection, tokens: config.Tokens) {
   // A connection changes nothing until it has given a valid token, whatever commands are added.
   claim before saved_state.Database.change(_, _, _) { has_given_token() }
   claim never uses saved_state.Store except [
@@ -55,7 +49,7 @@ pub fn handle_connection(edit connection: Connection, publishers: config.Tokens)
   loop {
     is_publishing.set(if publisher is none { 0 } else { 1 })
     connection.mark_idle()  // A shutdown doesn't wait for a connection that is between requests.
-    answer_request(edit connection, publishers, edit publisher) catch e {
+    answer_request(edit connection, tokens, edit publisher) catch e {
       match e {
         listener.EndReason(reason) => fail reason
         Refusal(reason) => {
@@ -90,20 +84,18 @@ pub fn send_goodbye(socket: net.Conn, reason: listener.EndReason) {
   }
 }
 
-fn answer_request(
-  edit connection: Connection,
-  publishers: config.Tokens,
-  edit publisher: Publisher?,
-) {
-  command = requests.parse_command(connection.read_line(max_line_size))
+fn answer_request(edit connection: Connection, tokens: config.Tokens, edit publisher: Publisher?) {
+  command = requests.parse_command(connection.read_line(lines.max_line_size))
   if command is :list | :plan | :update { is_publishing.set(0) }
   match command {
     :auth(token) => {
-      publisher = sign_in(connection.socket, token, publishers)
+      publisher = publishers.sign_in(connection.socket, token, tokens)
       connection.send("OK\n")
     }
-    :put(size, checksum) => put(edit connection, publisher else fail Refusal.denied, size, checksum)
-    :publish(edition) => publish(edit connection, publisher else fail Refusal.denied, edition)
+    :put(size, checksum) =>
+      publishers.put(edit connection, publisher else fail Refusal.denied, size, checksum)
+    :publish(edition) =>
+      publishers.publish(edit connection, publisher else fail Refusal.denied, edition)
     :list => {
       memory.reserve_for_listing(edit connection, database.state().atlas.newest_editions.size())
       connection.send(replies.listing(database.state().atlas))
@@ -118,23 +110,11 @@ fn answer_request(
   }
 }
 
-// Passes the rest of a request's lines to `add_line`, up to its END.
-fn read_lines(edit connection: Connection, add_line: fn([u8]) fails Refusal) {
-  for count in 0..=max_request_lines {
-    memory.check_room_to_read(count)
-    line = connection.read_line(max_line_size)
-    if requests.is_end(line) { return }
-    add_line(line)
-  }
-
-  fail Refusal.bad
-}
-
 // ## Hikers
 
 fn read_request(edit connection: Connection) -> Request {
   var request = Request {}
-  read_lines(edit connection, line => requests.add_device_line(edit request, line))
+  lines.read_to_end(edit connection, line => requests.add_device_line(edit request, line))
 
   // A refusal names the first holding that's at fault, and with REUSE their order mustn't matter.
   if request.can_reuse {
@@ -204,37 +184,9 @@ fn send_pieces(edit connection: Connection, region: Region, edition: Edition, fi
   piece_count = database.state().contents_of(region, edition).piece_count
   memory.reserve_for_pieces(edit connection, piece_count)
 
-  checksums = read_piece_list(region, edition)
+  checksums = stored.read_piece_list(region, edition)
   for index in first..checksums.size {
-    send_piece(edit connection, region, edition, index, checksums[index])
-  }
-}
-
-fn send_piece(
-  edit connection: Connection,
-  region: Region,
-  edition: Edition,
-  index: Size,
-  checksum: Checksum,
-) {
-  piece = read_piece(checksum) catch e {
-    fail error.with_context(e, "sending {region}, edition {edition}, index {index}")
-  }
-
-  connection.send(replies.piece(region, index, piece))
-}
-
-fn read_piece_list(region: Region, edition: Edition) -> List<Checksum> {
-  store.read_state(database.state(), state => state.pieces_of(region, edition)) catch e {
-    fail error.with_context(e, "listing the pieces of {region}, edition {edition}")
-  }
-}
-
-// Fails unless the stored copy can be read and is sound. Inside a change, the read would hold up
-// every other write.
-fn read_piece(checksum: Checksum) -> Piece {
-  store.read_state(database.state(), state => state.piece(checksum)) catch e {
-    fail error.with_context(e, "reading piece {codec.hex(checksum)}")
+    stored.send_piece(edit connection, region, edition, index, checksums[index])
   }
 }
 
@@ -275,7 +227,7 @@ fn with_steps<T>(
   memory.reserve_for_pieces(edit connection, listed, step_count: needed)
   turns.in_turn(:steps(sources.size, listed), () => {
     steps = memory.isolated(:reuse, () => {
-      lists = sources.map(source => read_piece_list(source.region, source.edition))
+      lists = sources.map(source => stored.read_piece_list(source.region, source.edition))
       serving.yielding(() => reuse.steps_for(sources, lists))
     })
 
@@ -296,55 +248,13 @@ fn send_steps(edit connection: Connection, sources: [Source]) {
       connection.send(replies.copy_line(step, from, sources))
     } else {
       planned = sources[step.to.source]
-      send_piece(edit connection, planned.region, planned.edition, step.to.index, step.checksum)
+      stored.send_piece(
+        edit connection,
+        planned.region,
+        planned.edition,
+        step.to.index,
+        step.checksum,
+      )
     }
   }
-}
-
-// ## Publishers
-
-fn sign_in(socket: net.Conn, token: Str, publishers: config.Tokens) -> Publisher {
-  match auth_throttle.verify_token_text(socket, token, publishers) {
-    :valid(name) => Publisher { name }
-    :invalid | :try_later => fail Refusal.denied
-  }
-}
-
-fn put(edit connection: Connection, _by: Publisher, size: PieceSize, checksum: Checksum) {
-  // A publisher is told OK only if this PUT stored the piece, or read a sound copy of it back.
-  claim before Connection.send(_, _) {
-    any State.add_piece(_, added) returned true { added.checksum == checksum }
-      or State.piece(_, checksum) returned _
-  }
-
-  bytes = connection.read_exact(size)
-  if not connection.read_line(max_line_size).is_empty() { fail Refusal.bad }
-  piece = Piece.checked(checksum, bytes) else fail Refusal.checksum
-  if not store_if_new(piece) { _ = read_piece(checksum) }
-  connection.send("OK\n")
-}
-
-// Returns false if the piece is already on disk, as it may be after a race with another publisher.
-fn store_if_new(piece: Piece) -> Bool {
-  if database.state().has_piece(piece.checksum) { return false }
-  memory.check_room_to_store(1)
-  memory.isolated(:change, () => {
-    database.change(rules.no_caller(), (state, _) => state.add_piece(piece))
-  })
-}
-
-fn publish(edit connection: Connection, by: Publisher, edition: Edition) {
-  var drafts = Map<Region, Draft>()
-  read_lines(edit connection, line => requests.add_draft_line(edit drafts, line))
-  if drafts.is_empty() { fail Refusal.bad }
-  if edition > database.state().atlas.edition {
-    memory.check_room_to_store(drafts.map((_, draft) => 1 + draft.crossing_count()).sum())
-  }
-
-  memory.isolated(:change, () => {
-    database.change(rules.no_caller(), (state, _) => state.publish(edition, drafts))
-  })
-
-  Log.line("{by.name} published edition {edition}")
-  connection.send("OK\n")
 }
