@@ -12,20 +12,30 @@ import ./lines
 import ./publishers { Publisher }
 import ./refusal { Refusal }
 import ./replies
-import ./requests
+import ./requests { Command }
 
 pub const options: listener.Options = listener.Options {
   request_read_timeout: 2m,
   shutdown_timeout: 4s,
 
-  // Heavy work waits in `turns.in_turn`. The listener's own line would put small requests behind
-  // it.
+  // Heavy work waits in turns.stet. The listener's own line would put small requests behind it.
   queues_new_callers: false,
 }
 
-// It's 1 on a publisher's connection, except while that runs one of the hikers' commands, whose
-// reply may be partly sent. It outlasts a connection that the runtime stops.
-const is_publishing = serving.Note.new(:connection)
+// Whom a connection is serving, which decides what it's told if memory runs out. A publisher counts
+// as a hiker while it runs one of the hikers' commands, whose reply may be partly sent.
+type Caller = hiker | publisher
+
+// The runtime keeps this for `send_goodbye`, since a stopped connection loses its variables.
+const caller_note = serving.Note.new(:connection)
+
+// `command` is none between requests.
+fn note_caller(publisher: Publisher?, command: Command?) {
+  is_hiker = publisher is none or command is some(:list | :plan | :update)
+  caller_note.set(Int(if is_hiker { Caller.hiker } else { Caller.publisher }))
+}
+
+fn noted_caller() -> Caller { Caller.all[caller_note.get()] }
 
 spec fn has_given_token() -> Bool { auth_throttle.verify_token_text returned :valid(_) }
 
@@ -39,8 +49,6 @@ pub fn handle_connection(edit connection: Connection, tokens: config.Tokens) {
 
   var publisher: Publisher? = none
   loop {
-    is_publishing.set(if publisher is none { 0 } else { 1 })
-    connection.mark_idle()  // A shutdown doesn't wait for a connection that is between requests.
     answer_request(edit connection, tokens, edit publisher) catch e {
       match e {
         listener.EndReason(reason) => fail reason
@@ -66,7 +74,7 @@ pub fn handle_connection(edit connection: Connection, tokens: config.Tokens) {
 // The listener calls this whenever a connection ends, unless handle_connection returned normally.
 pub fn send_goodbye(socket: net.Conn, reason: listener.EndReason) {
   match reason {
-    :full | :stopped(:memory) if is_publishing.get() == 1 => {
+    :full | :stopped(:memory) if noted_caller() is :publisher => {
       Log.line("memory was short: a publisher's connection was ended")
       _ = Net.write(socket, replies.refusal(:busy))
     }
@@ -77,9 +85,7 @@ pub fn send_goodbye(socket: net.Conn, reason: listener.EndReason) {
 }
 
 fn answer_request(edit connection: Connection, tokens: config.Tokens, edit publisher: Publisher?) {
-  command = requests.parse_command(connection.read_line(lines.max_line_size))
-  if command is :list | :plan | :update { is_publishing.set(0) }
-  match command {
+  match read_command(edit connection, publisher) {
     :auth(token) => {
       publisher = publishers.sign_in(connection.socket, token, tokens)
       connection.send("OK\n")
@@ -92,4 +98,12 @@ fn answer_request(edit connection: Connection, tokens: config.Tokens, edit publi
     :plan => hikers.plan(edit connection)
     :update => hikers.update(edit connection)
   }
+}
+
+fn read_command(edit connection: Connection, publisher: Publisher?) -> Command {
+  note_caller(publisher, none)
+  connection.mark_idle()  // A shutdown doesn't wait for a connection that is between requests.
+  command = requests.parse_command(connection.read_line(lines.max_line_size))
+  note_caller(publisher, command)
+  command
 }
