@@ -12,13 +12,12 @@ import ./state { database }
 import ./stored
 import ./turns
 
-// Each group's own sources, and the holdings that may be its neighbors. It's empty without REUSE.
-pub data PlanSources { own: List<List<Source>> = [], staying: Editions = Map() }
+// Each group's own sources, and the holdings that may be its neighbors.
+pub type PlanSources { own: List<List<Source>>, staying: Editions }
 
 // They're found only once, since an edition that appears during the download could make another GOT
 // count.
 pub fn find_sources(request: Request, groups: [Group]) -> PlanSources {
-  if not request.can_reuse { return PlanSources {} }
   state = database.state()
   PlanSources {
     own: groups.map(group => reuse.sources_of(state, request, group)),
@@ -55,10 +54,18 @@ fn with_steps<T>(
   })
 }
 
-pub fn find_cost(edit connection: Connection, sources: [Source]) -> Cost {
-  with_steps(edit connection, sources, steps => {
-    state = database.state()
-    serving.yielding(() => reuse.cost_of(state, steps))
+// Each group's steps are worked out for its cost, and again as it's sent. So a request takes no
+// more memory than its largest group does.
+pub fn find_costs(
+  edit connection: Connection,
+  sources: PlanSources,
+  groups: [Group],
+) -> List<Cost> {
+  List.filled_by(groups.size, at => {
+    with_steps(edit connection, sources.of_group(groups, at), steps => {
+      state = database.state()
+      serving.yielding(() => reuse.cost_of(state, steps))
+    })
   })
 }
 

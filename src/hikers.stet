@@ -14,33 +14,62 @@ import ./state { database }
 import ./stored
 import ./turns
 
-pub fn list(edit connection: Connection) {
+// How a device gets its planned revisions: each is sent whole, or with REUSE it copies what it can.
+type Delivery = whole | copying(PlanSources)
+
+type Plan { request: Request, groups: List<Group>, delivery: Delivery }
+
+pub fn answer_list(edit connection: Connection) {
   memory.reserve_for_listing(edit connection, database.state().atlas.newest_editions.size())
   connection.send(replies.listing(database.state().atlas))
 }
 
-pub fn plan(edit connection: Connection) {
-  request = read_request(edit connection)
-  groups = make_plan(edit connection, request)
-  send_plan(edit connection, request, groups, copying.find_sources(request, groups))
+pub fn answer_plan(edit connection: Connection) {
+  plan = plan_next_request(edit connection)
+  send_plan(edit connection, plan)
   connection.send("END\n")
 }
 
-fn read_request(edit connection: Connection) -> Request {
-  var request = Request {}
-  lines.read_to_end(edit connection, line => requests.add_device_line(edit request, line))
+// What's published never changes, so editions that appear meanwhile don't disturb a long download.
+pub fn answer_update(edit connection: Connection) {
+  plan = plan_next_request(edit connection)
+  check_progress(plan.request, plan.groups)
+  send_plan(edit connection, plan)
+  for at, group in plan.groups {
+    match plan.delivery {
+      :whole => for region, move in group {
+        received = plan.request.pieces_received(region, move.to.edition)
+        send_pieces(edit connection, region, move.to.edition, received)
+      }
+      :copying(sources) => copying.send_steps(edit connection, sources.of_group(plan.groups, at))
+    }
 
-  // A refusal names the first holding that's at fault, and with REUSE their order mustn't matter.
-  if request.can_reuse {
-    by_name = request.holdings.keys().sorted()
-    request.holdings = Map.of(by_name, region => (region, request.holdings[region]))
+    connection.send("READY {at + 1}\n")
   }
 
-  request
+  connection.send("END\n")
 }
 
-// A plan is made from one snapshot of the atlas, while other clients are served.
-fn make_plan(edit connection: Connection, request: Request) -> List<Group> {
+// Reads the rest of a PLAN or an UPDATE, and makes its plan.
+fn plan_next_request(edit connection: Connection) -> Plan {
+  var request = Request {}
+  lines.read_to_end(edit connection, line => requests.add_device_line(edit request, line))
+  if request.can_reuse {
+    // A refusal names the first holding that's at fault, and with REUSE their order mustn't matter.
+    by_name = request.holdings.keys().sorted()
+    request.holdings = Map.of(by_name, region => (region, request.holdings[region]))
+
+    groups = find_groups(edit connection, request)
+    sources = copying.find_sources(request, groups)
+    Plan { request, groups, delivery: :copying(sources) }
+  } else {
+    groups = find_groups(edit connection, request)
+    Plan { request, groups, delivery: :whole }
+  }
+}
+
+// They're found from one snapshot of the atlas, while other clients are served.
+fn find_groups(edit connection: Connection, request: Request) -> List<Group> {
   region_count = request.holdings.size + request.wishes.size
   memory.reserve_for_plan(edit connection, region_count)
   turns.in_turn(:plan(region_count), () => {
@@ -51,37 +80,13 @@ fn make_plan(edit connection: Connection, request: Request) -> List<Group> {
   })
 }
 
-// Each group's steps are worked out for its cost, and again as it's sent. So a request takes no
-// more memory than its largest group does.
-fn send_plan(edit connection: Connection, request: Request, groups: [Group], sources: PlanSources) {
-  costs = List.filled_by(sources.own.size, at => {
-    copying.find_cost(edit connection, sources.of_group(groups, at))
-  })
-
-  connection.send(replies.plan(database.state(), request.holdings, groups, costs))
-}
-
-// What's published never changes, so editions that appear meanwhile don't disturb a long download.
-pub fn update(edit connection: Connection) {
-  request = read_request(edit connection)
-  groups = make_plan(edit connection, request)
-  check_progress(request, groups)
-  sources = copying.find_sources(request, groups)
-  send_plan(edit connection, request, groups, sources)
-  for at, group in groups {
-    if request.can_reuse {
-      copying.send_steps(edit connection, sources.of_group(groups, at))
-    } else {
-      for region, move in group {
-        received = request.pieces_received(region, move.to.edition)
-        send_pieces(edit connection, region, move.to.edition, received)
-      }
-    }
-
-    connection.send("READY {at + 1}\n")
+fn send_plan(edit connection: Connection, plan: Plan) {
+  costs = match plan.delivery {
+    :whole => none
+    :copying(sources) => some(copying.find_costs(edit connection, sources, plan.groups))
   }
 
-  connection.send("END\n")
+  connection.send(replies.plan(database.state(), plan.request.holdings, plan.groups, costs))
 }
 
 // A device that claims more pieces than there are is confused, and mustn't be told that it's ready.

@@ -14,8 +14,14 @@ pub fn listing(atlas: Atlas) -> Text {
   reply + "END\n"
 }
 
-// The lines that describe a plan, without an END. With REUSE, each group has a cost.
-pub fn plan(state: State, holdings: Map<Region, Edition>, groups: [Group], costs: [Cost]) -> Text {
+// The lines that describe a plan, without an END. Only a plan with REUSE has `costs`, one for each
+// group.
+pub fn plan(
+  state: State,
+  holdings: Map<Region, Edition>,
+  groups: [Group],
+  costs: List<Cost>?,
+) -> Text {
   var reply = "OK {groups.size}\n"
   for at, group in groups {
     reply.add("GROUP {at + 1}\n")
@@ -24,7 +30,7 @@ pub fn plan(state: State, holdings: Map<Region, Edition>, groups: [Group], costs
       reply.add(move_line(region, holdings.get(region), move, contents))
     }
 
-    if costs.get(at) is some(cost) { reply.add("COST {cost.size} {cost.piece_count}\n") }
+    if costs is some(all) { reply.add(cost_line(all[at])) }
   }
 
   reply
@@ -40,6 +46,8 @@ fn move_line(region: Region, held: Edition?, move: Move, contents: Contents) -> 
 
   "MOVE {region} {from} {move.to.edition} {data} {why}\n"
 }
+
+fn cost_line(cost: Cost) -> Text { "COST {cost.size} {cost.piece_count}\n" }
 
 pub fn piece(region: Region, index: Size, piece: Piece) -> List<u8> {
   heading = "PIECE {region} {index} {piece.bytes.size} {codec.hex(piece.checksum)}\n"

@@ -94,9 +94,9 @@ fn answer_request(edit connection: Connection, tokens: config.Tokens, edit publi
       publishers.put(edit connection, publisher else fail Refusal.denied, size, checksum)
     :publish(edition) =>
       publishers.publish(edit connection, publisher else fail Refusal.denied, edition)
-    :list => hikers.list(edit connection)
-    :plan => hikers.plan(edit connection)
-    :update => hikers.update(edit connection)
+    :list => hikers.answer_list(edit connection)
+    :plan => hikers.answer_plan(edit connection)
+    :update => hikers.answer_update(edit connection)
   }
 }
 
