@@ -7,7 +7,6 @@ import ./lines
 import ./maps { Edition, Region }
 import ./memory
 import ./planning { Request }
-import ./refusal { Refusal }
 import ./replies
 import ./requests
 import ./state { database }
@@ -33,13 +32,12 @@ pub fn answer_plan(edit connection: Connection) {
 // What's published never changes, so editions that appear meanwhile don't disturb a long download.
 pub fn answer_update(edit connection: Connection) {
   plan = plan_next_request(edit connection)
-  check_progress(plan.request, plan.groups)
+  if plan.delivery is :whole { check_planned_gots(plan) }
   send_plan(edit connection, plan)
   for at, group in plan.groups {
     match plan.delivery {
       :whole => for region, move in group {
-        received = plan.request.pieces_received(region, move.to.edition)
-        send_pieces(edit connection, region, move.to.edition, received)
+        send_pieces(edit connection, plan.request, region, move.to.edition)
       }
       :copying(sources) => copying.send_steps(edit connection, sources.of_group(plan.groups, at))
     }
@@ -89,23 +87,25 @@ fn send_plan(edit connection: Connection, plan: Plan) {
   connection.send(replies.plan(database.state(), plan.request.holdings, plan.groups, costs))
 }
 
-// A device that claims more pieces than there are is confused, and mustn't be told that it's ready.
-fn check_progress(request: Request, groups: [Group]) {
+// Reads the GOTs that `send_pieces` will, so that a bad one is refused before anything is sent.
+// With REUSE, finding the sources has done that.
+fn check_planned_gots(plan: Plan) {
   state = database.state()
-  for group in groups {
+  for group in plan.groups {
     for region, move in group {
       piece_count = state.contents_of(region, move.to.edition).piece_count
-      if request.pieces_received(region, move.to.edition) > piece_count { fail Refusal.bad }
+      _ = plan.request.pieces_received(region, move.to.edition, piece_count)
     }
   }
 }
 
-fn send_pieces(edit connection: Connection, region: Region, edition: Edition, first: Size) {
+// Sends a revision's pieces, after those that the device has received.
+fn send_pieces(edit connection: Connection, request: Request, region: Region, edition: Edition) {
   piece_count = database.state().contents_of(region, edition).piece_count
   memory.reserve_for_pieces(edit connection, piece_count)
 
   checksums = stored.read_piece_list(region, edition)
-  for index in first..checksums.size {
+  for index in request.pieces_received(region, edition, piece_count)..checksums.size {
     stored.send_piece(edit connection, region, edition, index, checksums[index])
   }
 }

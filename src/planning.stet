@@ -21,9 +21,18 @@ pub data Request {
   can_reuse: Bool = false,  // The device will copy the pieces that it has, if it's told to.
 }
 
-// Progress with any other edition of the region doesn't count toward this one.
-pub fn Request.pieces_received(self, region: Region, edition: Edition) -> Size {
-  if @progress.get(region) is some(got) and got.edition == edition { got.piece_count } else { 0 }
+// How many of a revision's `total_pieces` the device has received. A GOT for another edition of the
+// region doesn't count toward this one. A device that claims more pieces than there are is
+// confused, and mustn't be told that it's ready, or to copy them. So its request is refused.
+//
+// A request's GOTs are checked just by being read here, before any of its reply is sent:
+// - With REUSE, `reuse.sources_of` reads those for every published edition of a moving region.
+// - Without it, an UPDATE reads those for the planned editions, and a PLAN reads none.
+pub fn Request.pieces_received(self, region: Region, edition: Edition, total_pieces: Size) -> Size {
+  got = @progress.get(region) else return 0
+  if got.edition != edition { return 0 }
+  if got.piece_count > total_pieces { fail Refusal.bad }
+  got.piece_count
 }
 
 // The claims speak of the editions that the request and the reply name, and take every border from

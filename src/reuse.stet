@@ -4,7 +4,6 @@ import ./groups { Group }
 import ./maps { Edition, Editions, Region, Revision }
 import ./pieces { Checksum }
 import ./planning { Request }
-import ./refusal { Refusal }
 import ./state { State }
 
 part proofs/reuse
@@ -151,7 +150,6 @@ fn as_held(state: State, region: Region, edition: Edition) -> Source {
   Source { region, edition, count: piece_count, piece_count, role: :kept }
 }
 
-// A device that claims more pieces than there are is confused, and mustn't be told to copy them.
 fn as_received(
   state: State,
   request: Request,
@@ -159,9 +157,8 @@ fn as_received(
   edition: Edition,
   role: Role,
 ) -> Source {
-  count = request.pieces_received(region, edition)
   piece_count = state.contents_of(region, edition).piece_count
-  if count > piece_count { fail Refusal.bad }
+  count = request.pieces_received(region, edition, piece_count)
   Source { region, edition, count, piece_count, role }
 }
 
