@@ -42,7 +42,7 @@ fn with_steps<T>(
   needed = sources.sum(source => source.pieces_needed())
   if needed == 0 { return finish([]) }
 
-  listed = sources.sum(source => source.piece_count)
+  listed = sources.sum(source => source.total_pieces)
   memory.reserve_for_pieces(edit connection, listed, step_count: needed)
   turns.in_turn(:steps(sources.size, listed), () => {
     steps = memory.isolated(:reuse, () => {

@@ -13,11 +13,17 @@ part proofs/reuse
 pub type Role = kept | planned(held: Size?)
 
 // A revision of one of the group's regions, or of a neighbor. When it asks, the device has the
-// first `count` pieces.
-pub data Source { region: Region, edition: Edition, count: Size, piece_count: Size, role: Role }
+// first `pieces_on_device` of its `total_pieces`.
+pub data Source {
+  region: Region,
+  edition: Edition,
+  pieces_on_device: Size,
+  total_pieces: Size,
+  role: Role,
+}
 
 pub fn Source.pieces_needed(self) -> Int {
-  if @role is :planned(_) { @piece_count - @count } else { 0 }
+  if @role is :planned(_) { @total_pieces - @pieces_on_device } else { 0 }
 }
 
 // A piece, by its revision's position among the group's sources and its index in that revision.
@@ -105,8 +111,8 @@ pub fn neighbors_of(state: State, staying: Editions, group: Group) -> List<Sourc
     staying.get(source.region) == some(source.edition)
       and leads_to(group, source.region)
       and source.role is :kept
-      and source.count == source.piece_count
-      and state.piece_count(source.region, source.edition) == some(source.count)
+      and source.pieces_on_device == source.total_pieces
+      and state.piece_count(source.region, source.edition) == some(source.pieces_on_device)
   }
 
   // None is left out.
@@ -146,8 +152,8 @@ fn add_staying(edit neighbors: Set<Region>, staying: Editions, planned: Revision
 }
 
 fn as_held(state: State, region: Region, edition: Edition) -> Source {
-  piece_count = state.contents_of(region, edition).piece_count
-  Source { region, edition, count: piece_count, piece_count, role: :kept }
+  total_pieces = state.contents_of(region, edition).piece_count
+  Source { region, edition, pieces_on_device: total_pieces, total_pieces, role: :kept }
 }
 
 fn as_received(
@@ -157,15 +163,15 @@ fn as_received(
   edition: Edition,
   role: Role,
 ) -> Source {
-  piece_count = state.contents_of(region, edition).piece_count
-  count = request.pieces_received(region, edition, piece_count)
-  Source { region, edition, count, piece_count, role }
+  total_pieces = state.contents_of(region, edition).piece_count
+  pieces_on_device = request.pieces_received(region, edition, total_pieces)
+  Source { region, edition, pieces_on_device, total_pieces, role }
 }
 
 // Returns the steps that complete the planned revisions. `lists` has each source's pieces.
 pub fn steps_for(sources: [Source], lists: [List<Checksum>]) -> List<Step> {
   require lists.size == sources.size
-  require every at in 0..sources.size { sources[at].count <= lists[at].size }
+  require every at in 0..sources.size { sources[at].pieces_on_device <= lists[at].size }
 
   // **I can make every COPY,** and **I pay only for what I lack.**
   claim can_follow_all(sources, lists, result)
@@ -173,23 +179,25 @@ pub fn steps_for(sources: [Source], lists: [List<Checksum>]) -> List<Step> {
   // I end up with every piece of each planned revision, and the others are left alone.
   claim every at in 0..sources.size {
     count_after(sources, result, at)
-      == if sources[at].role is :planned(_) { lists[at].size } else { sources[at].count }
+      == if sources[at].role is :planned(_) { lists[at].size } else { sources[at].pieces_on_device }
   }
 
   var stock = Stock { counts: List.filled(sources.size, 0) }
   for at, source in sources {
     invariant every other in 0..sources.size {
-      stock.counts[other] == if other < at { sources[other].count } else { 0 }
+      stock.counts[other] == if other < at { sources[other].pieces_on_device } else { 0 }
     }
 
-    stock.add(lists, at, source.count)
+    stock.add(lists, at, source.pieces_on_device)
   }
 
   var steps = List<Step>()
   for at, source in sources {
     invariant stock.is_after(sources, lists, steps) and can_follow_all(sources, lists, steps)
     invariant stock.has_finished(sources, lists, at)
-    invariant every later in at..sources.size { stock.counts[later] == sources[later].count }
+    invariant every later in at..sources.size {
+      stock.counts[later] == sources[later].pieces_on_device
+    }
 
     :planned(held) = source.role else continue
     while stock.counts[at] < lists[at].size {

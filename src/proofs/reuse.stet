@@ -4,13 +4,13 @@ part of reuse
 spec fn is_on_device(state: State, request: Request, group: Group, source: Source) -> Bool {
   group.get(source.region) is some(move)
     and (source.role is :kept or source.edition == move.to.edition)
-    and state.piece_count(source.region, source.edition) == some(source.piece_count)
-    and source.count <= source.piece_count
-    and (source.count == 0
+    and state.piece_count(source.region, source.edition) == some(source.total_pieces)
+    and source.pieces_on_device <= source.total_pieces
+    and (source.pieces_on_device == 0
       or request.holdings.get(source.region) == some(source.edition)
       or (request.progress.get(source.region) is some(got)
         and got.edition == source.edition
-        and got.piece_count == source.count))
+        and got.piece_count == source.pieces_on_device))
 }
 
 spec fn has_held(state: State, request: Request, sources: [Source], region: Region) -> Bool {
@@ -18,7 +18,7 @@ spec fn has_held(state: State, request: Request, sources: [Source], region: Regi
     any source in sources {
       source.region == region
         and source.edition == held
-        and state.piece_count(region, held) == some(source.count)
+        and state.piece_count(region, held) == some(source.pieces_on_device)
     }
   }
 }
@@ -39,7 +39,7 @@ spec fn has_planned_and_got(
           any source in sources {
             source.region == region
               and source.edition == got.edition
-              and source.count == got.piece_count
+              and source.pieces_on_device == got.piece_count
           }
         }
 }
@@ -57,7 +57,7 @@ spec fn counts_too_many(state: State, request: Request, region: Region) -> Bool 
 
 // How many of that source's pieces the device has once it has followed these steps.
 spec fn count_after(sources: [Source], steps: [Step], at: Int) -> Int {
-  (sources.get(at)?.count else 0)
+  (sources.get(at)?.pieces_on_device else 0)
     + steps.sum(step => if step.to.source == at { step.count } else { 0 })
 }
 
@@ -123,6 +123,7 @@ spec fn Stock.is_after(self, sources: [Source], lists: [List<Checksum>], steps: 
 
 spec fn Stock.has_finished(self, sources: [Source], lists: [List<Checksum>], end: Int) -> Bool {
   end <= min(sources.size, min(lists.size, @counts.size)) and every at in 0..end {
-    @counts[at] == if sources[at].role is :planned(_) { lists[at].size } else { sources[at].count }
+    @counts[at]
+      == if sources[at].role is :planned(_) { lists[at].size } else { sources[at].pieces_on_device }
   }
 }
