@@ -162,7 +162,7 @@ pub fn Atlas.next_fitting(
 pub fn Atlas.publish(edit self, edition: Edition, revised: Map<Region, Frozen<Borders>>) {
   claim if (old self).is_valid() { @is_valid() }
   claim if succeeds {
-    edition == @edition and @adds_to(old self, revised)
+    edition == @edition and @is_result_of_publishing(old self, revised)
   } else {
     identical(self, old self)
   }
@@ -196,14 +196,14 @@ pub fn Atlas.publish(edit self, edition: Edition, revised: Map<Region, Frozen<Bo
 }
 
 // Whether every revision that was touched since `before` is of an edition that's new since then.
-pub fn Atlas.only_adds_to(self, before: Atlas) -> Bool {
+pub fn Atlas.keeps_editions_of(self, before: Atlas) -> Bool {
   @edition >= before.edition
     and @borders.all_changes(before.borders, ((_, edition), _, _) => edition > before.edition)
 }
 
 // Each revision that's new since `before` has its borders in the one order that depends only on
 // what they are. Those that an earlier build stored may not.
-pub spec fn Atlas.adds_in_order_to(self, before: Atlas) -> Bool {
+pub spec fn Atlas.has_sorted_borders_since(self, before: Atlas) -> Bool {
   every key: (Region, Edition) {
     if before.borders.row(key) is none and @borders.row(key) is some(borders) {
       maps.is_in_order(borders.value)
@@ -212,7 +212,11 @@ pub spec fn Atlas.adds_in_order_to(self, before: Atlas) -> Bool {
 }
 
 // The atlas is `before` with one more edition, which revises just these regions.
-pub spec fn Atlas.adds_to(self, before: Atlas, revised: Map<Region, Frozen<Borders>>) -> Bool {
+pub spec fn Atlas.is_result_of_publishing(
+  self,
+  before: Atlas,
+  revised: Map<Region, Frozen<Borders>>,
+) -> Bool {
   @edition == before.edition + 1 and every region: Region {
     if revised.get(region) is some(borders) {
       @revises(before, region, borders)
@@ -223,7 +227,7 @@ pub spec fn Atlas.adds_to(self, before: Atlas, revised: Map<Region, Frozen<Borde
 }
 
 // The atlas has the next edition after those of `before`, and is otherwise the same.
-pub spec fn Atlas.follows(self, before: Atlas) -> Bool {
+pub spec fn Atlas.is_one_edition_after(self, before: Atlas) -> Bool {
   @edition == before.edition + 1 and every key: (Region, Edition) {
     identical(@borders.row(key), before.borders.row(key))
       or (key.1 == @edition and before.borders.row(key) is none)

@@ -48,18 +48,18 @@ test "the atlas has room for 10,000 regions, which can still be revised" {
   publish(edit atlas, [("r7", [])])
 }
 
-fn is_only_added(make_edit: fn(edit Atlas) fails Refusal) -> Bool {
+fn keeps_editions(make_edit: fn(edit Atlas) fails Refusal) -> Bool {
   before = two_neighbors()
   var after = copy before
   make_edit(edit after)
-  after.only_adds_to(before)
+  after.keeps_editions_of(before)
 }
 
 test "an edition can be added, but an earlier one can't be changed, extended or taken back" {
   no_borders = Frozen.of(borders_of([]))
-  expect is_only_added(atlas => publish(edit atlas, [("north", [])]))
-  expect not is_only_added(atlas => atlas.borders.put(("west", 1), no_borders))
-  expect not is_only_added(atlas => atlas.borders.put(("north", 1), no_borders))
-  expect not is_only_added(atlas => atlas.borders.remove(("west", 1)))
-  expect not is_only_added(atlas => { atlas.edition = 0 })
+  expect keeps_editions(atlas => publish(edit atlas, [("north", [])]))
+  expect not keeps_editions(atlas => atlas.borders.put(("west", 1), no_borders))
+  expect not keeps_editions(atlas => atlas.borders.put(("north", 1), no_borders))
+  expect not keeps_editions(atlas => atlas.borders.remove(("west", 1)))
+  expect not keeps_editions(atlas => { atlas.edition = 0 })
 }

@@ -65,7 +65,7 @@ spec fn Update.forces(self, region: Region, neighbor: Region) -> Bool {
 
 // Each region was wished for, or names a crossing on which the revision that's held of it disagrees
 // with the new revision of an earlier region in the group. So every chain begins at a wish.
-pub spec fn is_explained(held: TrailMap, wished: Set<Region>, group: Group) -> Bool {
+pub spec fn is_chained_to_wishes(held: TrailMap, wished: Set<Region>, group: Group) -> Bool {
   every at in 0..group.size {
     region = group.key_at(at)
     match group.value_at(at).reason {
@@ -94,7 +94,10 @@ spec fn is_listed(neighbors: Neighbors, region: Region, neighbor: Region) -> Boo
 // A region that no wish forces stays as it's held, even if the target has a later revision of it.
 pub fn Update.split(self) -> List<Group> {
   proved require @is_well_formed()
-  claim every group in result { @is_closed(group) and is_explained(@held, @wished, group) }
+  claim every group in result {
+    @is_closed(group) and is_chained_to_wishes(@held, @wished, group)
+  }
+
   claim are_disjoint(result)
   claim every wish in @wished {
     any group in result { group.has(wish) }
@@ -163,7 +166,7 @@ spec fn keeps_all(before: Neighbors, after: Neighbors) -> Bool {
 fn Update.gather(self, neighbors: Neighbors, wish: Region) -> Group {
   proved require has_borders_of(neighbors, @held) and has_borders_of(neighbors, @target)
   proved require @is_well_formed() and @wished.has(wish)
-  claim result.has(wish) and @is_closed(result) and is_explained(@held, @wished, result)
+  claim result.has(wish) and @is_closed(result) and is_chained_to_wishes(@held, @wished, result)
   claim @keeps_apart(result, wish)
 
   var group: Group = Map(), visited: Size = 0
@@ -185,10 +188,10 @@ fn Update.visit(self, neighbors: Neighbors, edit group: Group, at: Size) {
   require at < group.size
   proved require @is_well_formed()
   proved require has_borders_of(neighbors, @held) and has_borders_of(neighbors, @target)
-  proved require is_explained(@held, @wished, group)
+  proved require is_chained_to_wishes(@held, @wished, group)
   proved require every region, move in group { @goes_to_target(region, move) }
   claim has_grown(old group, group) and @fits_outside(group, group.key_at(at))
-  claim is_explained(@held, @wished, group)
+  claim is_chained_to_wishes(@held, @wished, group)
   claim every member, _ in group {
     (old group).has(member) or @are_tied(group.key_at(at), member)
   }
@@ -198,7 +201,7 @@ fn Update.visit(self, neighbors: Neighbors, edit group: Group, at: Size) {
   region = copy group.key_at(at)
   nearby = neighbors.get(region) else return
   for neighbor in nearby {
-    invariant has_grown(old group, group) and is_explained(@held, @wished, group)
+    invariant has_grown(old group, group) and is_chained_to_wishes(@held, @wished, group)
     invariant every member, move in group { @goes_to_target(member, move) }
     invariant every member, _ in group { (old group).has(member) or @are_tied(region, member) }
     invariant every other, _ in @target {

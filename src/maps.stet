@@ -13,7 +13,7 @@ pub type Longitude = Int where -180_000_000 <= it <= 180_000_000
 // A point where a trail passes from one region into another.
 pub data Crossing { trail: Name, latitude: Latitude, longitude: Longitude }
 
-// A region's crossings, by the neighbor that they lead to.
+// A region's borders. Each is the crossings that lead to one neighbor.
 pub type Borders = Map<Region, Set<Crossing>>
 
 // A region as one edition drew it.

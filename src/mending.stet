@@ -3,8 +3,8 @@
 import ./atlas { Atlas, can_catch_up }
 import ./maps { Region, Revision, TrailMap }
 
-// A region and one of its neighbors.
-type Border = (Region, Region)
+// A region and one of its neighbors, which name the border between them.
+type RegionPair = (Region, Region)
 
 // A look ahead reads all of a region's later revisions, and a request can make a region move once
 // for each of them. So only its first few moves look ahead. The others read just the revisions that
@@ -19,7 +19,7 @@ pub fn mend(atlas: Atlas, edit map: TrailMap, look_ahead_limit: Size = max_look_
   claim maps.is_joined(map) and atlas.has_all(map)
   claim has_only_advanced(old map, map)
 
-  var unchecked = all_borders(map), look_aheads = LookAheads { limit: look_ahead_limit }
+  var unchecked = all_pairs(map), look_aheads = LookAheads { limit: look_ahead_limit }
   while not unchecked.is_empty() {
     decreases (room_to_advance(map), unchecked.size)
     invariant has_only_advanced(old map, map) and atlas.has_all(map)
@@ -29,9 +29,9 @@ pub fn mend(atlas: Atlas, edit map: TrailMap, look_ahead_limit: Size = max_look_
       }
     }
 
-    var disturbed = Set<Border>()
+    var disturbed = Set<RegionPair>()
     spec room = room_to_advance(map)
-    for border in unchecked {
+    for pair in unchecked {
       invariant room_to_advance(map) < room
         or (room_to_advance(map) == room and disturbed.is_empty())
       invariant has_only_advanced(old map, map) and atlas.has_all(map)
@@ -44,7 +44,7 @@ pub fn mend(atlas: Atlas, edit map: TrailMap, look_ahead_limit: Size = max_look_
         }
       }
 
-      mend_border(atlas, edit map, border, edit disturbed, edit look_aheads)
+      mend_border(atlas, edit map, pair, edit disturbed, edit look_aheads)
     }
 
     unchecked = disturbed
@@ -64,16 +64,16 @@ spec fn room_to_advance(map: TrailMap) -> Int {
   map.entry_list().sum(entry => Int.max_value() - entry.value.edition)
 }
 
-spec fn has_either(borders: Set<Border>, a: Region, b: Region) -> Bool {
-  borders.has((a, b)) or borders.has((b, a))
+spec fn has_either(pairs: Set<RegionPair>, a: Region, b: Region) -> Bool {
+  pairs.has((a, b)) or pairs.has((b, a))
 }
 
 // Moves the older side of a torn border forward, and adds the borders that this may have torn.
 fn mend_border(
   atlas: Atlas,
   edit map: TrailMap,
-  border: Border,
-  edit disturbed: Set<Border>,
+  pair: RegionPair,
+  edit disturbed: Set<RegionPair>,
   edit look_aheads: LookAheads,
 ) {
   proved require atlas.has_all(map)
@@ -86,38 +86,38 @@ fn mend_border(
       spec was_torn = (old map)[a].border(b) != (old map)[b].border(a)
       first.border(b) == second.border(a)
         or has_either(disturbed, a, b)
-        or (was_torn and border != (a, b) and border != (b, a))
+        or (was_torn and pair != (a, b) and pair != (b, a))
     }
   }
 
-  (lagging, leading) = order_if_torn(map, border.0, border.1) else return
+  (lagging, leading) = order_if_torn(map, pair.0, pair.1) else return
   next = choose_revision(atlas, map, lagging, leading, look_aheads.take_one(lagging))
-  add_borders(edit disturbed, lagging, map[lagging])
-  add_borders(edit disturbed, lagging, next)
+  add_pairs(edit disturbed, lagging, map[lagging])
+  add_pairs(edit disturbed, lagging, next)
   map[lagging] = next
 }
 
 // Where a border was changed back, the order of mending decides which editions are chosen. So these
 // go by name, and a device that resumes needn't list its regions as it did before.
-fn all_borders(map: TrailMap) -> Set<Border> {
+fn all_pairs(map: TrailMap) -> Set<RegionPair> {
   claim every region, revision in map {
     every neighbor, _ in revision.borders.value { result.has((region, neighbor)) }
   }
 
-  var borders = Set<Border>()
-  for region in map.keys().sorted() { add_borders(edit borders, region, map[region]) }
-  borders
+  var pairs = Set<RegionPair>()
+  for region in map.keys().sorted() { add_pairs(edit pairs, region, map[region]) }
+  pairs
 }
 
-fn add_borders(edit borders: Set<Border>, region: Region, revision: Revision) {
-  claim every border in old borders { borders.has(border) }
-  claim every neighbor, _ in revision.borders.value { borders.has((region, neighbor)) }
+fn add_pairs(edit pairs: Set<RegionPair>, region: Region, revision: Revision) {
+  claim every pair in old pairs { pairs.has(pair) }
+  claim every neighbor, _ in revision.borders.value { pairs.has((region, neighbor)) }
 
-  for neighbor, _ in revision.borders.value { borders.add((region, neighbor)) }
+  for neighbor, _ in revision.borders.value { pairs.add((region, neighbor)) }
 }
 
 // If the map has both regions and they disagree, returns them with the older one first.
-fn order_if_torn(map: TrailMap, a: Region, b: Region) -> Border? {
+fn order_if_torn(map: TrailMap, a: Region, b: Region) -> RegionPair? {
   first = try map.get(a)
   second = try map.get(b)
   if first.border(b) == second.border(a) { return none }
@@ -175,10 +175,10 @@ fn choose_revision(
 fn count_torn_borders(map: TrailMap, region: Region, later: Revision) -> Size {
   require map.has(region)
 
-  var borders = Set<Border>()
-  add_borders(edit borders, region, map[region])
-  add_borders(edit borders, region, later)
-  borders.count(((_, neighbor)) => {
+  var pairs = Set<RegionPair>()
+  add_pairs(edit pairs, region, map[region])
+  add_pairs(edit pairs, region, later)
+  pairs.count(((_, neighbor)) => {
     map.get(neighbor) is some(other) and later.border(neighbor) != other.border(region)
   })
 }

@@ -58,7 +58,7 @@ pub fn plan(atlas: Atlas, request: Request) -> List<Group> {
   // **I'm told why.**
   claim if succeeds and atlas.is_valid() {
     every group in result {
-      every at in 0..group.size { is_explained(atlas, request, group, at) }
+      every at in 0..group.size { has_true_reason(atlas, request, group, at) }
     }
   }
 
@@ -119,7 +119,7 @@ pub fn plan(atlas: Atlas, request: Request) -> List<Group> {
   proof if atlas.is_valid() {
     meets_wishes(atlas, request, update, planned)
     prove every group in planned {
-      every at in 0..group.size { is_explained(atlas, request, group, at) }
+      every at in 0..group.size { has_true_reason(atlas, request, group, at) }
     } by {
       gives_reasons(atlas, request, update, group, at)
     }
@@ -145,7 +145,7 @@ spec fn is_switched(holdings: Editions, plan: [Group], on: Set<Int>, device: Edi
 
 // The group's region at `at` has a wish that wasn't met yet, or names a crossing on which its held
 // edition disagrees with the new edition of an earlier region in the group.
-spec fn is_explained(atlas: Atlas, request: Request, group: Group, at: Int) -> Bool {
+spec fn has_true_reason(atlas: Atlas, request: Request, group: Group, at: Int) -> Bool {
   require 0 <= at < group.size
 
   region = group.key_at(at)

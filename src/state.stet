@@ -78,13 +78,15 @@ pub State is saved_state.Stored {
     keeps_revisions = tx.keeps_rule("a revision is never changed or removed", revisions_are_fixed)
     proved require keeps_revisions
 
-    editions_are_closed = after.atlas.only_adds_to(before.atlas)
+    editions_are_closed = after.atlas.keeps_editions_of(before.atlas)
     keeps_editions = tx.keeps_rule("an edition never changes afterward", editions_are_closed)
     proved require keeps_editions
 
+    // These are only proved, and don't run. Tests that break a rule on purpose set `skips_proof`,
+    // since the proofs can't hold of them. package.stet keeps the program itself from setting it.
     if not tx.skips_proof {
       proved require if before.is_valid() { after.is_valid() }
-      proved require after.atlas.adds_in_order_to(before.atlas)
+      proved require after.atlas.has_sorted_borders_since(before.atlas)
     }
   }
 }
@@ -108,8 +110,11 @@ pub fn State.add_piece(edit self, piece: Piece) -> Bool {
 pub fn State.publish(edit self, edition: Edition, drafts: Map<Region, Draft>) {
   claim if succeeds and (old self).is_valid() { @is_valid() }
   claim if succeeds { @has_pieces_of(old self) and @keeps_data_of(old self) }
-  claim if succeeds { identical(@atlas, old @atlas) or @atlas.follows(old @atlas) }
-  claim if succeeds { @atlas.adds_in_order_to(old @atlas) }
+  claim if succeeds {
+    identical(@atlas, old @atlas) or @atlas.is_one_edition_after(old @atlas)
+  }
+
+  claim if succeeds { @atlas.has_sorted_borders_since(old @atlas) }
   claim if succeeds {
     every region, draft in drafts { @stores(region, edition, draft) }
   }

@@ -2,7 +2,9 @@
 part of atlas
 
 proof fn stays_valid(before: Atlas, after: Atlas, revised: Map<Region, Frozen<Borders>>) {
-  require after.adds_to(before, revised) and before.is_valid() and before.would_join(revised)
+  require after.is_result_of_publishing(before, revised)
+    and before.is_valid()
+    and before.would_join(revised)
   claim after.is_valid()
 
   prove after.knows_newest()
@@ -19,7 +21,7 @@ proof fn older_edition_still_joins(
   revised: Map<Region, Frozen<Borders>>,
   edition: Edition,
 ) {
-  require after.adds_to(before, revised)
+  require after.is_result_of_publishing(before, revised)
     and edition <= before.edition
     and before.is_joined_as_of(edition)
   claim after.is_joined_as_of(edition)

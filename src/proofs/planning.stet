@@ -20,7 +20,7 @@ spec fn is_update_for(atlas: Atlas, request: Request, update: Update) -> Bool {
 }
 
 spec fn is_group_of(update: Update, group: Group) -> Bool {
-  update.is_closed(group) and groups.is_explained(update.held, update.wished, group)
+  update.is_closed(group) and groups.is_chained_to_wishes(update.held, update.wished, group)
 }
 
 proof fn moves_forward(atlas: Atlas, request: Request, update: Update, group: Group) {
@@ -44,7 +44,7 @@ proof fn moves_forward(atlas: Atlas, request: Request, update: Update, group: Gr
 proof fn gives_reasons(atlas: Atlas, request: Request, update: Update, group: Group, at: Int) {
   require is_update_for(atlas, request, update) and is_group_of(update, group)
   require atlas.knows_newest() and 0 <= at < group.size
-  claim is_explained(atlas, request, group, at)
+  claim has_true_reason(atlas, request, group, at)
 
   spec region = group.key_at(at)
   if group.value_at(at).reason is :forced(by, crossing) {
