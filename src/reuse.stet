@@ -6,7 +6,7 @@ import ./pieces { Checksum }
 import ./planning { Request }
 import ./state { State }
 
-part proofs/reuse
+part specs/reuse
 
 // The update completes a planned revision, and only copies from the others. `held` is the position
 // of the same region's held revision among the group's sources.
