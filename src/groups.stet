@@ -2,6 +2,8 @@
 // it. Two regions share a group if either one's new revision disagrees with the other's old one.
 import ./maps { Crossing, Region, Revision, TrailMap }
 
+part specs/groups, proofs/groups
+
 // Only one side has a forcing crossing: either the new revision of `by`, or this region's old one.
 pub type Reason = wished | forced(by: Region, crossing: Crossing)
 
@@ -15,81 +17,6 @@ pub data Update { held: TrailMap, target: TrailMap, wished: Set<Region> }
 
 // For each region, those that it shares a crossing with, even if only they list it.
 type Neighbors = Map<Region, Set<Region>>
-
-// Both ends are joined, and the target has just the regions that are held or wished for.
-pub spec fn Update.is_well_formed(self) -> Bool {
-  maps.is_joined(@held) and maps.is_joined(@target) and every region: Region {
-    @target.has(region) == (@held.has(region) or @wished.has(region))
-  }
-}
-
-// The group's regions move to the target, and are tied to no region outside the group.
-pub spec fn Update.is_closed(self, group: Group) -> Bool {
-  every region, move in group {
-    @goes_to_target(region, move) and @fits_outside(group, region)
-  }
-}
-
-pub spec fn are_disjoint(groups: [Group]) -> Bool {
-  every at in 0..groups.size {
-    every earlier in 0..at {
-      every region, _ in groups[at] { not groups[earlier].has(region) }
-    }
-  }
-}
-
-// The group has no region in common with any closed group that lacks its wish.
-spec fn Update.keeps_apart(self, group: Group, wish: Region) -> Bool {
-  every other: Group {
-    if @is_closed(other) and not other.has(wish) {
-      every region, _ in group { not other.has(region) }
-    }
-  }
-}
-
-spec fn Update.goes_to_target(self, region: Region, move: Move) -> Bool {
-  @target.get(region) is some(revision) and identical(move.to, revision)
-}
-
-spec fn Update.fits_outside(self, group: Group, region: Region) -> Bool {
-  every neighbor, _ in @target { group.has(neighbor) or not @are_tied(region, neighbor) }
-}
-
-spec fn Update.are_tied(self, a: Region, b: Region) -> Bool { @forces(a, b) or @forces(b, a) }
-
-spec fn Update.forces(self, region: Region, neighbor: Region) -> Bool {
-  @target.get(region) is some(moved)
-    and @held.get(neighbor) is some(stayed)
-    and moved.border(neighbor) != stayed.border(region)
-}
-
-// Each region was wished for, or names a crossing on which the revision that's held of it disagrees
-// with the new revision of an earlier region in the group. So every chain begins at a wish.
-pub spec fn is_chained_to_wishes(held: TrailMap, wished: Set<Region>, group: Group) -> Bool {
-  every at in 0..group.size {
-    region = group.key_at(at)
-    match group.value_at(at).reason {
-      :wished => wished.has(region)
-      :forced(by, crossing) => held.get(region) is some(stayed) and any earlier in 0..at {
-        group.key_at(earlier) == by
-          and group.value_at(earlier).to.border(region).has(crossing)
-            != stayed.border(by).has(crossing)
-      }
-    }
-  }
-}
-
-spec fn has_borders_of(neighbors: Neighbors, map: TrailMap) -> Bool {
-  every region, revision in map {
-    every neighbor, _ in revision.borders.value {
-      is_listed(neighbors, region, neighbor) and is_listed(neighbors, neighbor, region)
-    }
-  }
-}
-
-spec fn is_listed(neighbors: Neighbors, region: Region, neighbor: Region) -> Bool {
-  neighbors.get(region) is some(others) and others.has(neighbor)
-}
 
 // A region that no wish forces stays as it's held, even if the target has a later revision of it.
 pub fn Update.split(self) -> List<Group> {
@@ -154,14 +81,6 @@ fn add_neighbors_of(edit neighbors: Neighbors, region: Region, revision: Revisio
   }
 }
 
-spec fn keeps_all(before: Neighbors, after: Neighbors) -> Bool {
-  every a: Region {
-    every b: Region {
-      if is_listed(before, a, b) { is_listed(after, a, b) }
-    }
-  }
-}
-
 // Searches breadth first, so each region is explained by its shortest chain from the wish.
 fn Update.gather(self, neighbors: Neighbors, wish: Region) -> Group {
   proved require has_borders_of(neighbors, @held) and has_borders_of(neighbors, @target)
@@ -214,12 +133,6 @@ fn Update.visit(self, neighbors: Neighbors, edit group: Group, at: Size) {
   }
 }
 
-spec fn has_grown(before: Group, after: Group) -> Bool {
-  before.size <= after.size
-    and (every at in 0..before.size { after.key_at(at) == before.key_at(at) })
-    and (every region, _ in before { after.has(region) })
-}
-
 // Says why `neighbor` has to be switched on together with `region`, if it does.
 fn Update.reason_to_join(self, region: Region, neighbor: Region) -> Reason? {
   proved require @is_well_formed()
@@ -234,16 +147,6 @@ fn Update.reason_to_join(self, region: Region, neighbor: Region) -> Reason? {
   is_tied = @forcing_crossing(region, neighbor) is not none
     or @forcing_crossing(neighbor, region) is not none
   if is_tied { :wished } else { none }
-}
-
-proof fn held_regions_force_each_other(update: Update, a: Region, b: Region) {
-  require update.is_well_formed() and not update.wished.has(a)
-  claim if update.forces(a, b) { update.forces(b, a) }
-
-  if update.forces(a, b) {
-    prove update.held[a].border(b) == update.held[b].border(a)
-    prove update.target[a].border(b) == update.target[b].border(a)
-  }
 }
 
 // Returns a crossing that would be mismatched if `region` moved and `neighbor` stayed as it's held.

@@ -1,4 +1,6 @@
-// Regions, their border crossings, and what it means for a map to be joined.
+// Regions, their border crossings, and finding where a map isn't joined.
+
+part specs/maps
 
 pub type Name = Text where is_name(it)
 pub type Region = Name
@@ -40,25 +42,6 @@ pub fn Revision.border(self, neighbor: Region) -> read Set<Crossing> {
   @borders.get(neighbor) else no_crossings
 }
 
-pub spec fn border_in(borders: Frozen<Borders>, neighbor: Region) -> Set<Crossing> {
-  borders.get(neighbor) else no_crossings
-}
-
-// Neighbors go by name, and each one's crossings by trail, latitude and longitude. Planning visits
-// them as they're stored, so their order can decide a plan, and which crossing a reply names.
-pub spec fn is_in_order(borders: Borders) -> Bool {
-  (every at in 1..borders.size { borders.key_at(at - 1) <= borders.key_at(at) })
-    and every _, crossings in borders { is_sorted(crossings) }
-}
-
-spec fn is_sorted(crossings: Set<Crossing>) -> Bool {
-  every at in 1..crossings.size { comes_first(crossings.key_at(at - 1), crossings.key_at(at)) }
-}
-
-spec fn comes_first(a: Crossing, b: Crossing) -> Bool {
-  (a.trail, a.latitude, a.longitude) <= (b.trail, b.latitude, b.longitude)
-}
-
 pub fn sorted_borders(borders: Borders) -> Borders {
   claim result == borders and is_in_order(result)
 
@@ -80,14 +63,6 @@ fn sorted_crossings(crossings: Set<Crossing>) -> Set<Crossing> {
   claim result == crossings and is_sorted(result)
 
   Set.of(crossings.keys().sorted_by(it => (it.trail[..], it.latitude, it.longitude)))
-}
-
-// Any two of the map's regions list the same crossings between them. A trail may end at the border
-// of a region that the map doesn't have.
-pub spec fn is_joined(map: TrailMap) -> Bool {
-  every a, first in map {
-    every b, second in map { first.border(b) == second.border(a) }
-  }
 }
 
 pub fn find_tear(map: TrailMap) -> Tear? {
@@ -117,10 +92,6 @@ fn find_loose_end(map: TrailMap, region: Region, revision: Revision) -> Tear? {
   }
 
   none
-}
-
-spec fn is_within(crossings: Set<Crossing>, others: Set<Crossing>) -> Bool {
-  every crossing in crossings { others.has(crossing) }
 }
 
 // Returns a crossing that only one side of a border has, from `near` if there is one there.

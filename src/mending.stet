@@ -3,6 +3,8 @@
 import ./atlas { Atlas, can_catch_up }
 import ./maps { Region, Revision, TrailMap }
 
+part specs/mending
+
 // A region and one of its neighbors, which name the border between them.
 type RegionPair = (Region, Region)
 
@@ -49,23 +51,6 @@ pub fn mend(atlas: Atlas, edit map: TrailMap, look_ahead_limit: Size = max_look_
 
     unchecked = disturbed
   }
-}
-
-// Both maps have the same regions, and none is older in `after`.
-pub spec fn has_only_advanced(before: TrailMap, after: TrailMap) -> Bool {
-  (every region, revision in before {
-    after.get(region) is some(now) and now.edition >= revision.edition
-  }) and (every region, _ in after { before.has(region) })
-}
-
-spec fn room_to_advance(map: TrailMap) -> Int {
-  claim result >= 0
-
-  map.entry_list().sum(entry => Int.max_value() - entry.value.edition)
-}
-
-spec fn has_either(pairs: Set<RegionPair>, a: Region, b: Region) -> Bool {
-  pairs.has((a, b)) or pairs.has((b, a))
 }
 
 // Moves the older side of a torn border forward, and adds the borders that this may have torn.
