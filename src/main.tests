@@ -1,11 +1,12 @@
 // These tests run the real main on a simulated network, disk and clock.
-import codec
 import runtime
-import sha256
 import sim
 import tasks
 import server/scenarios { checkpoint, count_writes_containing, send_sigterm, write_bytes }
 import server/slots
+import ./scenes/protocol {
+  checksum_of, copied, large_pieces, listed, moved, pieces_in, put_request, reroute, supplied,
+}
 import ./turns
 
 with scenarios
@@ -32,24 +33,10 @@ fn is_closed_after(text: Str, expected: Str) -> Bool {
   reply.bytes() == expected and reply.is_closed()
 }
 
-fn checksum_of(bytes: [u8]) -> Text { codec.hex(sha256.sha256(bytes)) }
-
-fn put_request(piece: Str) -> Text { "PUT {piece.size} {checksum_of(piece)}\n{piece}\n" }
-
 fn sign_in(connection: Str) { expect send(connection, "AUTH {token}\n") == "OK\n" }
 
-// Stores the pieces, and returns the lines that list them.
-fn put_pieces(pieces: [Str]) -> Text {
-  for piece in pieces { expect send("publisher", put_request(piece)) == "OK\n" }
-  pieces.map(piece => "PIECE {checksum_of(piece)}\n").join("")
-}
-
-// Returns a PUBLISH in which the trail from ridge to valley crosses at this latitude.
-fn reroute(edition: Int, latitude: Int, ridge_pieces: [Str], valley_pieces: [Str]) -> Text {
-  "PUBLISH {edition}\n"
-    + "REGION ridge\nCROSS valley high-route {latitude} 70\n{put_pieces(ridge_pieces)}"
-    + "REGION valley\nCROSS ridge high-route {latitude} 70\n{put_pieces(valley_pieces)}"
-    + "END\n"
+fn put_pieces(pieces: Str) {
+  for piece in pieces_in(pieces) { expect send("publisher", put_request(piece)) == "OK\n" }
 }
 
 // ## Pieces
@@ -82,7 +69,7 @@ test "a piece that two publishers send at once is on disk before either is told 
     scenarios.set_disk_fault(:ok)
     scenarios.start([])
     sign_in("later")
-    expect send("later", "PUBLISH 1\nREGION ridge\nPIECE {checksum_of("summit")}\nEND\n") == "OK\n"
+    expect send("later", "PUBLISH 1\nREGION ridge\n{listed("summit")}END\n") == "OK\n"
   })
 }
 
@@ -105,7 +92,8 @@ fn replies_to_stranger(name: Str, secret: Str) -> List<Text> {
     () => {
       since = checkpoint()
       expect send("publisher", "AUTH {secret}\n") == "OK\n"
-      expect send("publisher", reroute(1, 10, ["r1"], ["v1"])) == "OK\n"
+      put_pieces("r1 v1")
+      expect send("publisher", reroute(1, 10, "r1", "v1")) == "OK\n"
       for request in [
         "AUTH {token[..31]}\n",
         "AUTH {token[..31]}0\n",
@@ -147,7 +135,8 @@ test "a published edition is listed, even after a power failure" {
   with_server(() => {
     expect send("hiker", "LIST\n") == "OK 0\nEND\n"
     sign_in("publisher")
-    expect send("publisher", reroute(1, 10, ["r1"], ["v1"])) == "OK\n"
+    put_pieces("r1 v1")
+    expect send("publisher", reroute(1, 10, "r1", "v1")) == "OK\n"
     expect send("publisher", "PUBLISH 2\nREGION coast\nEND\n") == "OK\n"
 
     scenarios.power_loss()
@@ -159,11 +148,11 @@ test "a published edition is listed, even after a power failure" {
 test "a refused edition changes nothing, and the reply says what to mend" {
   with_server(() => {
     sign_in("publisher")
-    expect send("publisher", reroute(1, 10, [], [])) == "OK\n"
-    expect send("publisher", reroute(3, 20, [], [])) == "ERR edition 2\n"
+    expect send("publisher", reroute(1, 10, "", "")) == "OK\n"
+    expect send("publisher", reroute(3, 20, "", "")) == "ERR edition 2\n"
     expect send("publisher", "PUBLISH 2\nREGION ridge\nCROSS valley high-route 20 70\nEND\n")
       == "ERR torn ridge valley high-route 20 70\n"
-    expect send("publisher", "PUBLISH 2\nREGION coast\nPIECE {checksum_of("c2")}\nEND\n")
+    expect send("publisher", "PUBLISH 2\nREGION coast\n{listed("c2")}END\n")
       == "ERR missing {checksum_of("c2")}\n"
     expect send("hiker", "LIST\n") == "OK 1\nREGION ridge 1\nREGION valley 1\nEND\n"
   })
@@ -197,8 +186,10 @@ test "when two publishers send the same edition at once, one of them is refused"
 test "whatever fails, an edition appears whole or not at all, and can be sent again" {
   with_server(() => {
     sign_in("publisher")
-    expect send("publisher", reroute(1, 10, ["r1"], ["v1"])) == "OK\n"
-    request = reroute(2, 20, ["r2"], ["v2"])
+    put_pieces("r1 v1")
+    expect send("publisher", reroute(1, 10, "r1", "v1")) == "OK\n"
+    put_pieces("r2 v2")
+    request = reroute(2, 20, "r2", "v2")
     reply = simulate(() => send("publisher", request))
 
     whole = "OK 2\nREGION ridge 2\nREGION valley 2\nEND\n"
@@ -209,7 +200,7 @@ test "whatever fails, an edition appears whole or not at all, and can be sent ag
     sign_in("again")
     expect send("again", request) == "OK\n"
     expect send("hiker", "UPDATE\nWANT ridge\nEND\n")
-      .ends_with("{sent("ridge", ["r2"])}READY 1\nEND\n")
+      .ends_with("{supplied("ridge", 0, "r2")}READY 1\nEND\n")
     expect send("hiker", "LIST\n") == whole
   })
 }
@@ -217,12 +208,14 @@ test "whatever fails, an edition appears whole or not at all, and can be sent ag
 test "while memory is short, nothing is added, but what's stored can be sent again" {
   with_server(() => {
     sign_in("publisher")
-    first = reroute(1, 10, ["r1"], ["v1"])
+    put_pieces("r1 v1")
+    first = reroute(1, 10, "r1", "v1")
     expect send("publisher", first) == "OK\n"
 
     runtime.simulate_memory_shortage(true)
     since = checkpoint()
-    additions = [put_request("summit"), reroute(2, 20, ["r1"], ["v1"])]
+    put_pieces("r1 v1")  // They're stored already.
+    additions = [put_request("summit"), reroute(2, 20, "r1", "v1")]
     for request in additions { expect send("publisher", request) == "ERR busy\n" }
     expect since.was_logged("memory was short") and since.was_logged("raise STET_MEMORY")
     for request in [put_request("r1"), first] { expect send("publisher", request) == "OK\n" }
@@ -254,10 +247,8 @@ fn serve_with_small_sessions() {
 
 test "wherever a write runs out of memory, it's told ERR busy, and can be sent again" {
   sim.allow_panics(100)
-  request = each(
-    put_request("y".repeat(60_000)),
-    "PUBLISH 1\nREGION ridge\n{"PIECE {checksum_of("x")}\n".repeat(900)}END\n",
-  )
+  request =
+    each(put_request("y".repeat(60_000)), "PUBLISH 1\nREGION ridge\n{listed("x").repeat(900)}END\n")
 
   scenarios.run(
     () => {
@@ -267,7 +258,7 @@ test "wherever a write runs out of memory, it's told ERR busy, and can be sent a
     settings: ["PUBLISHERS=survey:{token}", "SESSION_BYTES=9000000"],
     () => {
       sign_in("publisher")
-      _ = put_pieces(["x"])
+      put_pieces("x")
       for kilobytes in 30..400 by 10 {
         scenarios.kill()
         scenarios.start(["SESSION_BYTES={kilobytes * 1_000}"])
@@ -289,10 +280,11 @@ test "wherever a write runs out of memory, it's told ERR busy, and can be sent a
 fn with_atlas(scenario: fn()) {
   with_server(() => {
     sign_in("publisher")
+    put_pieces("r1 v1 r2 hut v2 lake mill c3")
     for request in [
-      reroute(1, 10, ["r1"], ["v1"]),
-      reroute(2, 20, ["r2", "hut"], ["v2", "lake", "mill"]),
-      "PUBLISH 3\nREGION coast\n{put_pieces(["c3"])}END\n",
+      reroute(1, 10, "r1", "v1"),
+      reroute(2, 20, "r2 hut", "v2 lake mill"),
+      "PUBLISH 3\nREGION coast\n{listed("c3")}END\n",
     ] {
       expect send("publisher", request) == "OK\n"
     }
@@ -301,23 +293,15 @@ fn with_atlas(scenario: fn()) {
   })
 }
 
-// What a MOVE says of a revision with these pieces.
-fn contents(pieces: [Str]) -> Text {
-  checksums = pieces.flat_map(piece => copy sha256.sha256(piece)[..])
-  "{pieces.sum(piece => piece.size)} {pieces.size} {checksum_of(checksums)}"
-}
-
-expect contents(["x"]).starts_with("1 1 0a325ca3") and contents([]).starts_with("0 0 e3b0c442")
-
 const first_request = "HAVE ridge 1\nHAVE valley 1\nWANT coast\nWANT ridge\nEND\n"
 
 fn first_plan() -> Text {
   "OK 2\n"
     + "GROUP 1\n"
-    + "MOVE coast - 3 {contents(["c3"])} wished\n"
+    + moved("coast - 3", "c3")
     + "GROUP 2\n"
-    + "MOVE ridge 1 2 {contents(["r2", "hut"])} wished\n"
-    + "MOVE valley 1 2 {contents(["v2", "lake", "mill"])} forced ridge high-route 20 70\n"
+    + moved("ridge 1 2", "r2 hut")
+    + moved("valley 1 2", "v2 lake mill", "forced ridge high-route 20 70")
 }
 
 test "a plan lists its groups, their sizes and the reason for each region" {
@@ -338,7 +322,8 @@ test "a plan that can't be made says why, and the connection carries on" {
 
 test "a plan that's made during a publication has all of that edition or none of it" {
   with_atlas(() => {
-    edition = reroute(4, 30, ["r4"], ["v4"])
+    put_pieces("r4 v4")
+    edition = reroute(4, 30, "r4", "v4")
     (reply, _) = simulate(only: [], () => {
       tasks.all(() => send("hiker", "PLAN\n{first_request}"), () => send("publisher", edition))
     })
@@ -379,7 +364,8 @@ test "a large request waits for its turn or is told to try later, and a small on
     each((turns.Work.plan(11), "WANT ridge\n"), (turns.Work.steps(11, 1), "REUSE\nWANT ridge\n"))
   with_turns_taken(work, () => {
     sign_in("publisher")
-    var edition = "PUBLISH 1\nREGION ridge\n{put_pieces(["r1"])}", holdings = ""
+    put_pieces("r1")
+    var edition = "PUBLISH 1\nREGION ridge\n{listed("r1")}", holdings = ""
     for at in 0..10 { edition.add("CROSS n{at} path 0 0\n") }
     for at in 0..10 {
       edition.add("REGION n{at}\nCROSS ridge path 0 0\n")
@@ -397,7 +383,7 @@ test "a large request waits for its turn or is told to try later, and a small on
 
 // ## The order of a region's crossings
 
-fn in_order(lines: [Text], is_reversed: Bool) -> Text {
+fn forward_or_reversed(lines: [Text], is_reversed: Bool) -> Text {
   if is_reversed { lines.reversed().join("") } else { lines.join("") }
 }
 
@@ -406,9 +392,9 @@ test "after a border is changed back, the plan is the same in any order of the C
   with_server(() => {
     sign_in("publisher")
     for edition, (ab, to_c) in [(1, 1), (2, 2), (2, 1)] {
-      a = in_order(["CROSS b t {ab} 0\n", "CROSS c t {to_c} 0\n"], (reversed & 1) != 0)
-      b = in_order(["CROSS a t {ab} 0\n", "CROSS c t {to_c} 0\n"], (reversed & 2) != 0)
-      c = in_order(["CROSS a t {to_c} 0\n", "CROSS b t {to_c} 0\n"], (reversed & 4) != 0)
+      a = forward_or_reversed(["CROSS b t {ab} 0\n", "CROSS c t {to_c} 0\n"], (reversed & 1) != 0)
+      b = forward_or_reversed(["CROSS a t {ab} 0\n", "CROSS c t {to_c} 0\n"], (reversed & 2) != 0)
+      c = forward_or_reversed(["CROSS a t {to_c} 0\n", "CROSS b t {to_c} 0\n"], (reversed & 4) != 0)
       request = "PUBLISH {edition + 1}\nREGION a\n{a}REGION b\n{b}REGION c\n{c}END\n"
       expect send("publisher", request) == "OK\n"
     }
@@ -450,7 +436,7 @@ test "neighbors and trails go in ASCII order, and then latitudes and longitudes 
     ("n9 t 0 9", "n9 t 0 10"),
   )
 
-  crossings = in_order(["CROSS {first}\n", "CROSS {second}\n"], each(false, true))
+  crossings = forward_or_reversed(["CROSS {first}\n", "CROSS {second}\n"], each(false, true))
   neighbors = ["n-1", "n0", "n10", "n9"]
   with_server(() => {
     sign_in("publisher")
@@ -475,21 +461,10 @@ test "a torn edition is told its first crossing in stored order, and the connect
 
 // ## Updates
 
-// What an update sends of a revision with these pieces, if it begins at `first`.
-fn sent(region: Str, pieces: [Str], first: Size = 0) -> Text {
-  var text = ""
-  for index in first..pieces.size {
-    piece = pieces[index]
-    text.add("PIECE {region} {index} {piece.size} {checksum_of(piece)}\n{piece}\n")
-  }
-
-  text
-}
-
 fn first_update() -> Text {
   first_plan()
-    + "{sent("coast", ["c3"])}READY 1\n"
-    + "{sent("ridge", ["r2", "hut"])}{sent("valley", ["v2", "lake", "mill"])}READY 2\n"
+    + "{supplied("coast", 0, "c3")}READY 1\n"
+    + "{supplied("ridge", 0, "r2 hut")}{supplied("valley", 0, "v2 lake mill")}READY 2\n"
     + "END\n"
 }
 
@@ -513,19 +488,19 @@ test "hikers who update at once each get all of their update" {
 
 test "a hiker who stalls holds nobody up, and isn't disturbed by a new edition" {
   with_atlas(() => {
-    large = ["a", "b", "c"].map(letter => letter.repeat(65_536))
-    pieces = large.map(piece => piece[..])
-    expect send("publisher", reroute(4, 30, pieces, ["v4"])) == "OK\n"
+    put_pieces("{large_pieces} v4")
+    expect send("publisher", reroute(4, 30, large_pieces, "v4")) == "OK\n"
 
     request = "UPDATE\nHAVE ridge 2\nHAVE valley 2\nWANT ridge\nEND\n"
     start = scenarios.write_bytes_until("slow", request, 0s, _ => true).bytes().utf8_lossy()
     scenarios.wait(1s)
-    expect send("publisher", reroute(5, 40, ["r5"], ["v5"])) == "OK\n"
-    expect send("quick", request).ends_with("{sent("valley", ["v5"])}READY 1\nEND\n")
+    put_pieces("r5 v5")
+    expect send("publisher", reroute(5, 40, "r5", "v5")) == "OK\n"
+    expect send("quick", request).ends_with("{supplied("valley", 0, "v5")}READY 1\nEND\n")
 
     expect not start.contains("READY")
     expect (start + send("slow", "")).ends_with(
-      "{sent("ridge", pieces)}{sent("valley", ["v4"])}READY 1\nEND\n"
+      "{supplied("ridge", 0, large_pieces)}{supplied("valley", 0, "v4")}READY 1\nEND\n"
     )
   })
 }
@@ -534,7 +509,8 @@ test "a hiker who stalls holds nobody up, and isn't disturbed by a new edition" 
 
 test "an update resumes after any piece, despite a restart and a newer edition" {
   with_atlas(() => {
-    expect send("publisher", reroute(4, 30, ["r4"], ["v4"])) == "OK\n"
+    put_pieces("r4 v4")
+    expect send("publisher", reroute(4, 30, "r4", "v4")) == "OK\n"
     scenarios.kill()
     scenarios.start([])
 
@@ -545,10 +521,10 @@ test "an update resumes after any piece, despite a restart and a newer edition" 
         + "GOT ridge 2 {of_ridge}\nGOT valley 2 {of_valley}\nEND\n"
       expect send("hiker", request)
         == "OK 1\nGROUP 1\n"
-          + "MOVE ridge 1 2 {contents(["r2", "hut"])} wished\n"
-          + "MOVE valley 1 2 {contents(["v2", "lake", "mill"])} wished\n"
-          + sent("ridge", ["r2", "hut"], of_ridge)
-          + sent("valley", ["v2", "lake", "mill"], of_valley)
+          + moved("ridge 1 2", "r2 hut")
+          + moved("valley 1 2", "v2 lake mill")
+          + supplied("ridge", of_ridge, ["r2", "hut"][of_ridge..].join(" "))
+          + supplied("valley", of_valley, ["v2", "lake", "mill"][of_valley..].join(" "))
           + "READY 1\nEND\n"
     }
   })
@@ -556,9 +532,8 @@ test "an update resumes after any piece, despite a restart and a newer edition" 
 
 test "a download whose reading isn't seen for a minute is reset, and can be resumed" {
   with_atlas(() => {
-    large = ["a", "b", "c"].map(letter => letter.repeat(65_536))
-    pieces = large.map(piece => piece[..])
-    expect send("publisher", "PUBLISH 4\nREGION moor\n{put_pieces(pieces)}END\n") == "OK\n"
+    put_pieces(large_pieces)
+    expect send("publisher", "PUBLISH 4\nREGION moor\n{listed(large_pieces)}END\n") == "OK\n"
 
     pause = each(55s, 65s)
     _ = scenarios.write_bytes_until("slow", "UPDATE\nWANT moor\nEND\n", 0s, _ => true)
@@ -566,7 +541,7 @@ test "a download whose reading isn't seen for a minute is reset, and can be resu
     rest = write_bytes("slow", "", 10s)
     expect rest.bytes().ends_with("READY 1\nEND\n") == (pause < 1m)
     expect send("again", "UPDATE\nWANT moor 4\nGOT moor 4 1\nEND\n")
-      .ends_with("wished\n{sent("moor", pieces, 1)}READY 1\nEND\n")
+      .ends_with("wished\n{supplied("moor", 1, "large-b large-c")}READY 1\nEND\n")
   })
 }
 
@@ -584,47 +559,25 @@ test "a device can't have received more pieces than there are" {
 
 // ## Reusing pieces
 
-// Each letter is a piece made of that letter.
-fn lettered(letters: Str) -> List<Text> {
-  letters.words().map(letter => letter.repeat(if letter == "X" { 500 } else { 1_000 }))
-}
-
-fn put_letters(letters: Str) -> Text { put_pieces(lettered(letters).map(piece => piece[..])) }
-
 fn with_lettered_atlas(scenario: fn()) {
   with_server(() => {
     sign_in("publisher")
+    put_pieces("A B C D E F G H S X Y")
     for at, edition in [
-      "REGION ridge\nCROSS valley path 1 0\n{put_letters("A B C D")}"
-        + "REGION valley\nCROSS ridge path 1 0\n{put_letters("E F")}"
-        + "REGION lake\n{put_letters("G H")}",
-      "REGION ridge\nCROSS valley path 1 0\n{put_letters("A X B C D")}",
-      "REGION ridge\nCROSS valley path 3 0\n{put_letters("A X B C Y")}"
-        + "REGION valley\nCROSS ridge path 3 0\n{put_letters("Y D F")}"
-        + "REGION lake\n{put_letters("G A Y")}",
-      "REGION sea\n{put_letters("S S S S S")}",
+      "REGION ridge\nCROSS valley path 1 0\n{listed("A B C D")}"
+        + "REGION valley\nCROSS ridge path 1 0\n{listed("E F")}"
+        + "REGION lake\n{listed("G H")}",
+      "REGION ridge\nCROSS valley path 1 0\n{listed("A X B C D")}",
+      "REGION ridge\nCROSS valley path 3 0\n{listed("A X B C Y")}"
+        + "REGION valley\nCROSS ridge path 3 0\n{listed("Y D F")}"
+        + "REGION lake\n{listed("G A Y")}",
+      "REGION sea\n{listed("S S S S S")}",
     ] {
       expect send("publisher", "PUBLISH {at + 1}\n{edition}END\n") == "OK\n"
     }
 
     scenario()
   })
-}
-
-// A MOVE line, from the words that come before its contents and after them.
-fn moved(words: Str, letters: Str, why: Str = "wished") -> Text {
-  "MOVE {words} {contents(lettered(letters).map(piece => piece[..]))} {why}\n"
-}
-
-// A COPY line, from the words that come before its checksum.
-fn copied(words: Str, letters: Str) -> Text {
-  checksums = lettered(letters).flat_map(piece => copy sha256.sha256(piece)[..])
-  "COPY {words} {checksum_of(checksums)}\n"
-}
-
-// The PIECE lines for these letters, which begin at the index `first`.
-fn supplied(region: Str, first: Size, letters: Str) -> Text {
-  sent(region, List.filled(first, ""[..]) + lettered(letters).map(piece => piece[..]), first)
 }
 
 fn expect_reuse(lines: Str, plan: Str, steps: Str) {
@@ -731,20 +684,19 @@ test "with REUSE, a plan may still be empty or refused" {
 
 test "an edition that appears during a download doesn't change what its COST promised" {
   with_lettered_atlas(() => {
-    large = ["a", "b", "c"].map(letter => letter.repeat(65_536))
-    pieces = large.map(piece => piece[..])
-    expect send("publisher", "PUBLISH 5\nREGION moor\n{put_pieces(pieces)}END\n") == "OK\n"
+    put_pieces(large_pieces)
+    expect send("publisher", "PUBLISH 5\nREGION moor\n{listed(large_pieces)}END\n") == "OK\n"
 
     request = "UPDATE\nREUSE\nWANT moor\nWANT lake\nGOT lake 6 {each(2, 3)}\nEND\n"
     start = scenarios.write_bytes_until("slow", request, 0s, _ => true).bytes().utf8_lossy()
     scenarios.wait(1s)
-    expect send("publisher", "PUBLISH 6\nREGION lake\n{put_letters("G A")}END\n") == "OK\n"
+    expect send("publisher", "PUBLISH 6\nREGION lake\n{listed("G A")}END\n") == "OK\n"
 
     expect not start.contains("READY")
     expect start + send("slow", "")
-      == "OK 2\nGROUP 1\nMOVE moor - 5 {contents(pieces)} wished\nCOST 196608 3\n"
+      == "OK 2\nGROUP 1\n{moved("moor - 5", large_pieces)}COST 196608 3\n"
         + "GROUP 2\n{moved("lake - 3", "G A Y")}COST 3000 3\n"
-        + "{sent("moor", pieces)}READY 1\n{supplied("lake", 0, "G A Y")}READY 2\nEND\n"
+        + "{supplied("moor", 0, large_pieces)}READY 1\n{supplied("lake", 0, "G A Y")}READY 2\nEND\n"
   })
 }
 
@@ -764,8 +716,9 @@ test "hikers who reuse pieces at once are each told to copy only what they have"
 fn with_empty_neighbor(scenario: fn()) {
   with_server(() => {
     sign_in("publisher")
+    put_pieces("x")
     for edition in 1..=2 {
-      a = "REGION a\nCROSS b t {edition} 0\n{put_pieces(["x"])}"
+      a = "REGION a\nCROSS b t {edition} 0\n{listed("x")}"
       b = "REGION b\nCROSS a t {edition} 0\n"
       expect send("publisher", "PUBLISH {edition}\n{a}{b}END\n") == "OK\n"
     }
@@ -788,9 +741,9 @@ test "a region with no pieces costs nothing, and may force one that's all copied
   with_empty_neighbor(() => {
     expect_one_group(
       "HAVE a 1\nHAVE b 1\nWANT b\n",
-      "{moved("b 1 2", "")}MOVE a 1 2 {contents(["x"])} forced b t 2 0\n",
+      moved("b 1 2", "") + moved("a 1 2", "x", "forced b t 2 0"),
       "0 0",
-      "COPY a 0 1 a 1 0 {checksum_of(sha256.sha256("x"))}\n",
+      copied("a 0 1 a 1 0", "x"),
     )
     expect_one_group("WANT b\n", moved("b - 2", ""), "0 0", "")
   })
@@ -802,14 +755,15 @@ test "a region with no pieces costs nothing, and may force one that's all copied
 fn with_neighbors(scenario: fn()) {
   with_server(() => {
     sign_in("publisher")
+    put_pieces("A B C D E F G H")
     for at, edition in [
-      "REGION ridge\nCROSS valley path 1 0\n{put_letters("A B C D")}"
-        + "REGION valley\nCROSS ridge path 1 0\nCROSS col path 2 0\n{put_letters("C D E F")}"
-        + "REGION col\nCROSS valley path 2 0\n{put_letters("F C G")}"
-        + "REGION lake\n{put_letters("E H")}",
-      "REGION valley\nCROSS ridge path 1 0\nCROSS col path 2 0\n{put_letters("D B E G G")}",
-      "REGION ridge\nCROSS valley path 3 0\n{put_letters("A B F H")}"
-        + "REGION valley\nCROSS ridge path 3 0\nCROSS col path 2 0\n{put_letters("D B E G G")}",
+      "REGION ridge\nCROSS valley path 1 0\n{listed("A B C D")}"
+        + "REGION valley\nCROSS ridge path 1 0\nCROSS col path 2 0\n{listed("C D E F")}"
+        + "REGION col\nCROSS valley path 2 0\n{listed("F C G")}"
+        + "REGION lake\n{listed("E H")}",
+      "REGION valley\nCROSS ridge path 1 0\nCROSS col path 2 0\n{listed("D B E G G")}",
+      "REGION ridge\nCROSS valley path 3 0\n{listed("A B F H")}"
+        + "REGION valley\nCROSS ridge path 3 0\nCROSS col path 2 0\n{listed("D B E G G")}",
     ] {
       expect send("publisher", "PUBLISH {at + 1}\n{edition}END\n") == "OK\n"
     }
@@ -987,7 +941,8 @@ fn with_unreadable(key_part: Str, scenario: fn(), more: Str = "") {
     settings: ["--listen", "127.0.0.1:8090", "PUBLISHERS=survey:{token}"],
     () => {
       sign_in("publisher")
-      ridge = "REGION ridge\n{put_pieces(["summit"])}"
+      put_pieces("summit")
+      ridge = "REGION ridge\n{listed("summit")}"
       expect send("publisher", "PUBLISH 1\n{ridge}{more}END\n") == "OK\n"
       scenarios.kill()
       scenarios.start(["UNREADABLE={key_part}"])
@@ -1008,7 +963,7 @@ test "whichever row a request can't read, it's told ERR down, and nothing change
   (key_part, request) = each(
     ("ridge", "UPDATE\nWANT ridge\nEND\n"),
     (in_summit, "UPDATE\nWANT ridge\nEND\n"),
-    ("ridge", "PUBLISH 1\nREGION ridge\nPIECE {checksum_of("summit")}\nEND\n"),
+    ("ridge", "PUBLISH 1\nREGION ridge\n{listed("summit")}END\n"),
     ("ridge", "PUBLISH 2\nREGION ridge\nEND\n"),
     (in_hut, put_request("hut")),
   )
@@ -1031,14 +986,14 @@ test "with REUSE, a list of pieces that can't be read is ERR down only if it's n
 
     expect_reuse(
       "WANT ridge\nGOT ridge 1 1\n",
-      "OK 1\nGROUP 1\nMOVE ridge - 1 {contents(["summit"])} wished\nCOST 0 0\n",
+      "OK 1\nGROUP 1\n{moved("ridge - 1", "summit")}COST 0 0\n",
       "READY 1\n",
     )
   })
 }
 
 test "a held region's list of pieces is needed only by a neighbor that has something to get" {
-  piece = "PIECE {checksum_of("summit")}\n"
+  piece = listed("summit")
   more = "CROSS valley path 1 0\nREGION valley\nCROSS ridge path 1 0\n{piece}REGION lake\n{piece}"
   with_unreadable("ridge", () => {
     for command in ["PLAN", "UPDATE"] {
@@ -1047,31 +1002,28 @@ test "a held region's list of pieces is needed only by a neighbor that has somet
       expect since.was_logged("listing the pieces of ridge, edition 1")
     }
 
-    move = "- 1 {contents(["summit"])} wished\n"
-    expect_one_group("HAVE ridge 1\nWANT valley\nGOT valley 1 1\n", "MOVE valley {move}", "0 0", "")
-    expect_one_group("HAVE ridge 1\nWANT lake\n", "MOVE lake {move}", "6 1", sent("lake", [
-      "summit",
-    ]))
+    (valley, lake) = (moved("valley - 1", "summit"), moved("lake - 1", "summit"))
+    expect_one_group("HAVE ridge 1\nWANT valley\nGOT valley 1 1\n", valley, "0 0", "")
+    expect_one_group("HAVE ridge 1\nWANT lake\n", lake, "6 1", supplied("lake", 0, "summit"))
     expect send("hiker", "UPDATE\nHAVE ridge 1\nWANT valley\nEND\n")
-      == "OK 1\nGROUP 1\nMOVE valley {move}{sent("valley", ["summit"])}READY 1\nEND\n"
+      == "OK 1\nGROUP 1\n{valley}{supplied("valley", 0, "summit")}READY 1\nEND\n"
   }, more)
 }
 
 test "a piece that can't be read can still be copied, but not sent" {
   with_unreadable(in_summit, () => {
     sign_in("later")
-    expect send("later", "PUBLISH 2\nREGION ridge\nPIECE {checksum_of("summit")}\nEND\n") == "OK\n"
-    move = "2 {contents(["summit"])} wished"
+    expect send("later", "PUBLISH 2\nREGION ridge\n{listed("summit")}END\n") == "OK\n"
     expect_reuse(
       "HAVE ridge 1\nWANT ridge\n",
-      "OK 1\nGROUP 1\nMOVE ridge 1 {move}\nCOST 0 0\n",
-      "COPY ridge 0 1 ridge 1 0 {checksum_of(sha256.sha256("summit"))}\nREADY 1\n",
+      "OK 1\nGROUP 1\n{moved("ridge 1 2", "summit")}COST 0 0\n",
+      "{copied("ridge 0 1 ridge 1 0", "summit")}READY 1\n",
     )
 
     since = checkpoint()
     expect is_closed_after(
       "UPDATE\nREUSE\nWANT ridge\nEND\n",
-      "OK 1\nGROUP 1\nMOVE ridge - {move}\nCOST 6 1\nERR down\n",
+      "OK 1\nGROUP 1\n{moved("ridge - 2", "summit")}COST 6 1\nERR down\n",
     )
     expect since.was_logged("sending ridge, edition 2, index 0")
   })
@@ -1101,7 +1053,7 @@ test "a malformed request closes the connection, and the lines after it aren't r
 test "requests that are sent at once are answered in order, up to a wrong token" {
   with_server(() => {
     requests = "AUTH {token}\nLIST\n{put_request("x")}PLAN\nWANT a\nEND\n"
-      + "PUBLISH 1\nREGION a\nPIECE {checksum_of("x")}\nEND\nAUTH guess\nLIST\n"
+      + "PUBLISH 1\nREGION a\n{listed("x")}END\nAUTH guess\nLIST\n"
     expect is_closed_after(requests, "OK\nOK 0\nEND\nOK\nERR unknown a\nOK\nERR denied\n")
   })
 }
@@ -1113,7 +1065,7 @@ test "a request may have extra spaces, leading zeros and checksums in capitals" 
     expect send("publisher", "PUT 1 {capitals}\nx\n") == "OK\n"
     expect send("publisher", "PUBLISH  01\n REGION a \nPIECE {capitals}\n END \n") == "OK\n"
     expect send("hiker", "UPDATE\nWANT a 001\nEND\n")
-      == "OK 1\nGROUP 1\nMOVE a - 1 {contents(["x"])} wished\n{sent("a", ["x"])}READY 1\nEND\n"
+      == "OK 1\nGROUP 1\n{moved("a - 1", "x")}{supplied("a", 0, "x")}READY 1\nEND\n"
   })
 }
 
