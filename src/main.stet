@@ -2,6 +2,7 @@
 //
 // Updates a hiker's map regions so that their trails stay joined. README.md has the protocol.
 import cli
+import error
 import net
 import settings
 import system
@@ -10,7 +11,7 @@ import server/config
 import server/listener
 import server/saved_state
 import server/saved_state_disk
-import ./state { database }
+import ./state { database, State }
 import ./talk
 
 data Options is cli.Cli {
@@ -18,11 +19,11 @@ data Options is cli.Cli {
   data: cli.File?,      // the folder that holds the maps (data by default)
 }
 
-fn run_listener(address: net.Address, publishers: config.Tokens) {
+fn run_listener(address: net.Address, listening: listener.Options, publishers: config.Tokens) {
   has_listened = listener.serve(
     address.host,
     address.port,
-    talk.options,
+    listening,
     port => Console.line("listening on {address.line_with_port(port)}"),
     connection => talk.handle_connection(edit connection, publishers),
     talk.send_goodbye,
@@ -30,9 +31,12 @@ fn run_listener(address: net.Address, publishers: config.Tokens) {
   if not has_listened { tasks.quit(1) }
 }
 
-// The exit code is 2 for a bad setting, 3 if the data is in use, 4 if it's damaged, and 1 for any
-// other failure.
-fn main() {
+// All of the program. Scenes call it with tighter limits, or with a store that can't read some
+// rows.
+pub fn serve(
+  listening: listener.Options,
+  open_store: fn(Path) -> saved_state_disk.OpenStore<State> fails error.Error,
+) {
   system.private_file_modes()
   options = cli.read<Options>("trailmaps")
   publishers = if settings.has("PUBLISHERS") {
@@ -42,7 +46,13 @@ fn main() {
   }
 
   data: Path = options.data?.path() else "data"
-  with saved_state.Store = saved_state_disk.open_in(database, data) {
-    database.upkeep().run(() => run_listener(options.listen, publishers))
+  with saved_state.Store = open_store(data) {
+    database.upkeep().run(() => run_listener(options.listen, listening, publishers))
   }
+}
+
+// The exit code is 2 for a bad setting, 3 if the data is in use, 4 if it's damaged, and 1 for any
+// other failure.
+pub fn main() {
+  serve(talk.options, data => saved_state_disk.open_in(database, data))
 }

@@ -227,22 +227,11 @@ test "while memory is short, nothing is added, but what's stored can be sent aga
 }
 
 // The server, with each connection stopped once it needs more than SESSION_BYTES of memory.
-fn serve_with_small_sessions() {
+fn serve_with_small_sessions() -> u8 {
   memory = Env.get("SESSION_BYTES")?.to_int() else panic("the test sets it")
-  options = listener.Options { ..talk.options, limits: tasks.Limits { memory } }
-  publishers = config.tokens_from_env("PUBLISHERS")
-  with saved_state.Store = saved_state_disk.open_in(database, "data") {
-    _ = database.upkeep().run(
-      () => listener.serve(
-        "127.0.0.1",
-        8090,
-        options,
-        _ => {},
-        connection => talk.handle_connection(edit connection, publishers),
-        talk.send_goodbye,
-      )
-    )
-  }
+  listening = listener.Options { ..talk.options, limits: tasks.Limits { memory } }
+  serve(listening, data => saved_state_disk.open_in(database, data)) catch _ { return 1 }
+  0
 }
 
 test "wherever a write runs out of memory, it's told ERR busy, and can be sent again" {
@@ -251,11 +240,8 @@ test "wherever a write runs out of memory, it's told ERR busy, and can be sent a
     each(put_request("y".repeat(60_000)), "PUBLISH 1\nREGION ridge\n{listed("x").repeat(900)}END\n")
 
   scenarios.run(
-    () => {
-      serve_with_small_sessions() catch _ { return 1 }
-      0
-    },
-    settings: ["PUBLISHERS=survey:{token}", "SESSION_BYTES=9000000"],
+    serve_with_small_sessions,
+    settings: ["--listen", "127.0.0.1:8090", "PUBLISHERS=survey:{token}", "SESSION_BYTES=9000000"],
     () => {
       sign_in("publisher")
       put_pieces("x")
@@ -920,24 +906,23 @@ const in_summit = "JN"
 const in_hut = "nO"
 
 // The server, on a disk that's too slow to give back any row whose key has the text in UNREADABLE.
-fn serve_from_slow_disk() {
-  options = cli.read<Options>("trailmaps")
-  publishers = config.tokens_from_env("PUBLISHERS")
-  var opened = saved_state_disk.open_in(database, "data")
-  if Env.get("UNREADABLE") is some(text) { opened.fail_reads(text) }
-  with saved_state.Store = edit opened {
-    database.upkeep().run(() => run_listener(options.listen, publishers))
+fn serve_from_slow_disk() -> u8 {
+  serve(talk.options, data => {
+    var opened = saved_state_disk.open_in(database, data)
+    if Env.get("UNREADABLE") is some(text) { opened.fail_reads(text) }
+    opened
+  }) catch _ {
+    return 1
   }
+
+  0
 }
 
 // Publishes edition 1, whose ridge is the piece "summit", and then makes those rows unreadable.
 // `more` is any further lines of that edition.
 fn with_unreadable(key_part: Str, scenario: fn(), more: Str = "") {
   scenarios.run(
-    () => {
-      serve_from_slow_disk() catch _ { return 1 }
-      0
-    },
+    serve_from_slow_disk,
     settings: ["--listen", "127.0.0.1:8090", "PUBLISHERS=survey:{token}"],
     () => {
       sign_in("publisher")
