@@ -1,264 +1,16 @@
 // These tests run the real main on a simulated network, disk and clock.
-import runtime
-import sim
 import tasks
-import server/scenarios { checkpoint, count_writes_containing, send_sigterm, write_bytes }
-import server/slots
+import server/saved_state_disk
+import server/scenarios { checkpoint, send_sigterm, write_bytes }
 import ./scenes/protocol {
-  checksum_of, copied, large_pieces, listed, moved, pieces_in, put_request, reroute, supplied,
+  checksum_of, copied, large_pieces, listed, moved, put_request, reroute, supplied,
 }
-import ./turns
+import ./scenes/running {
+  expect_one_group, expect_reuse, is_closed_after, put_pieces, send, sign_in, token, usual_settings,
+  with_server,
+}
 
 with scenarios
-
-const token = "0123456789abcdef0123456789abcdef"
-
-fn with_server(scenario: fn()) {
-  scenarios.run(
-    main,
-    settings: ["--listen", "127.0.0.1:8090", "PUBLISHERS=survey:{token}"],
-    scenario,
-  )
-}
-
-// Sends text on the named connection, which stays open, and returns the reply.
-fn send(connection: Str, text: Str) -> Text {
-  write_bytes(connection, text, 10s).bytes().utf8_lossy()
-}
-
-// Whether a new connection that sends this text gets just this reply, and is then closed.
-fn is_closed_after(text: Str, expected: Str) -> Bool {
-  reply = write_bytes("stranger", text, 10s)
-  scenarios.close("stranger")
-  reply.bytes() == expected and reply.is_closed()
-}
-
-fn sign_in(connection: Str) { expect send(connection, "AUTH {token}\n") == "OK\n" }
-
-fn put_pieces(pieces: Str) {
-  for piece in pieces_in(pieces) { expect send("publisher", put_request(piece)) == "OK\n" }
-}
-
-// ## Pieces
-
-test "a piece is stored only if it matches its checksum, and can be sent twice" {
-  with_server(() => {
-    sign_in("publisher")
-    expect send("publisher", "PUT 6 {checksum_of("summit")}\nsubmit\n") == "ERR checksum\n"
-    expect count_writes_containing("submit") == 0
-
-    for _ in 0..2 { expect send("publisher", put_request("summit")) == "OK\n" }
-    expect count_writes_containing("summit") == 1
-  })
-}
-
-test "a piece that two publishers send at once is on disk before either is told so" {
-  with_server(() => {
-    for name in ["first", "second"] { sign_in(name) }
-    scenarios.set_disk_fault(:slow(2s))
-    expect write_bytes("first", put_request("summit"), 100ms).bytes().is_empty()
-    reply = scenarios.write_bytes_until(
-      "second",
-      put_request("summit"),
-      10s,
-      got => got.bytes() == "OK\n",
-    )
-    expect reply.bytes() == "OK\n"
-
-    scenarios.power_loss()
-    scenarios.set_disk_fault(:ok)
-    scenarios.start([])
-    sign_in("later")
-    expect send("later", "PUBLISH 1\nREGION ridge\n{listed("summit")}END\n") == "OK\n"
-  })
-}
-
-test "only a publisher can store a piece or publish" {
-  with_server(() => {
-    sign_in("publisher")
-    expect is_closed_after(put_request("summit"), "ERR denied\n")
-    expect is_closed_after("PUBLISH 1\nREGION ridge\nEND\n", "ERR denied\n")
-    expect is_closed_after("AUTH guess\n{put_request("summit")}", "ERR denied\n")
-    expect count_writes_containing("summit") == 0
-  })
-}
-
-// What someone without the token is told, by a server that has this publisher.
-fn replies_to_stranger(name: Str, secret: Str) -> List<Text> {
-  var replies = List<Text>()
-  scenarios.run(
-    main,
-    settings: ["--listen", "127.0.0.1:8090", "PUBLISHERS={name}:{secret}"],
-    () => {
-      since = checkpoint()
-      expect send("publisher", "AUTH {secret}\n") == "OK\n"
-      put_pieces("r1 v1")
-      expect send("publisher", reroute(1, 10, "r1", "v1")) == "OK\n"
-      for request in [
-        "AUTH {token[..31]}\n",
-        "AUTH {token[..31]}0\n",
-        "AUTH {token}0\n",
-        "AUTH survey\n",
-        put_request("r1"),
-        "PUBLISH 2\nREGION ridge\nEND\n",
-        "LIST\n",
-        "UPDATE\nWANT ridge\nEND\n",
-        "PLAN\nWANT survey\nEND\n",
-        "HELLO\n",
-      ] {
-        replies.push(send("stranger", request))
-        scenarios.close("stranger")
-      }
-
-      expect not since.was_logged(secret) and count_writes_containing(secret) == 0
-    },
-  )
-
-  replies
-}
-
-test "no reply to a stranger depends on the token or whose it is, even for a near miss" {
-  replies = replies_to_stranger("survey", token)
-  expect replies[..6].all(reply => reply == "ERR denied\n")
-  expect replies == replies_to_stranger("rangers", "z".repeat(40))
-}
-
-test "a server that was given no tokens has no publishers" {
-  scenarios.run(main, settings: ["--listen", "127.0.0.1:8090"], () => {
-    expect is_closed_after("AUTH {token}\n", "ERR denied\n")
-  })
-}
-
-// ## Editions
-
-test "a published edition is listed, even after a power failure" {
-  with_server(() => {
-    expect send("hiker", "LIST\n") == "OK 0\nEND\n"
-    sign_in("publisher")
-    put_pieces("r1 v1")
-    expect send("publisher", reroute(1, 10, "r1", "v1")) == "OK\n"
-    expect send("publisher", "PUBLISH 2\nREGION coast\nEND\n") == "OK\n"
-
-    scenarios.power_loss()
-    scenarios.start([])
-    expect send("later", "LIST\n") == "OK 2\nREGION coast 2\nREGION ridge 1\nREGION valley 1\nEND\n"
-  })
-}
-
-test "a refused edition changes nothing, and the reply says what to mend" {
-  with_server(() => {
-    sign_in("publisher")
-    expect send("publisher", reroute(1, 10, "", "")) == "OK\n"
-    expect send("publisher", reroute(3, 20, "", "")) == "ERR edition 2\n"
-    expect send("publisher", "PUBLISH 2\nREGION ridge\nCROSS valley high-route 20 70\nEND\n")
-      == "ERR torn ridge valley high-route 20 70\n"
-    expect send("publisher", "PUBLISH 2\nREGION coast\n{listed("c2")}END\n")
-      == "ERR missing {checksum_of("c2")}\n"
-    expect send("hiker", "LIST\n") == "OK 1\nREGION ridge 1\nREGION valley 1\nEND\n"
-  })
-}
-
-test "a repeated crossing counts once, and part of an edition can be sent again, but no more" {
-  with_server(() => {
-    sign_in("publisher")
-    a = "REGION a\nCROSS b t 1 0\n"
-    repeats = "CROSS b t 1 0\n".repeat(1_000)
-    expect send("publisher", "PUBLISH 1\n{a}{repeats}REGION b\nCROSS a t 1 0\nEND\n") == "OK\n"
-    expect send("publisher", "PUBLISH 1\n{a}END\n") == "OK\n"
-    expect send("publisher", "PUBLISH 1\n{a}REGION c\nEND\n") == "ERR edition 2\n"
-    expect send("publisher", "LIST\n") == "OK 1\nREGION a 1\nREGION b 1\nEND\n"
-  })
-}
-
-test "when two publishers send the same edition at once, one of them is refused" {
-  with_server(() => {
-    for name in ["coast", "ridge"] { sign_in(name) }
-    replies = simulate(only: [], () => {
-      tasks.map(["coast", "ridge"], name => send(name, "PUBLISH 1\nREGION {name}\nEND\n"))
-    })
-
-    expect replies.sorted() == ["ERR edition 2\n", "OK\n"]
-    winner = if replies[0] == "OK\n" { "coast" } else { "ridge" }
-    expect send("hiker", "LIST\n") == "OK 1\nREGION {winner} 1\nEND\n"
-  })
-}
-
-test "whatever fails, an edition appears whole or not at all, and can be sent again" {
-  with_server(() => {
-    sign_in("publisher")
-    put_pieces("r1 v1")
-    expect send("publisher", reroute(1, 10, "r1", "v1")) == "OK\n"
-    put_pieces("r2 v2")
-    request = reroute(2, 20, "r2", "v2")
-    reply = simulate(() => send("publisher", request))
-
-    whole = "OK 2\nREGION ridge 2\nREGION valley 2\nEND\n"
-    listing = send("hiker", "LIST\n")
-    was_dropped = listing == "OK 1\nREGION ridge 1\nREGION valley 1\nEND\n"
-    expect listing == whole or (was_dropped and reply != "OK\n")
-
-    sign_in("again")
-    expect send("again", request) == "OK\n"
-    expect send("hiker", "UPDATE\nWANT ridge\nEND\n")
-      .ends_with("{supplied("ridge", 0, "r2")}READY 1\nEND\n")
-    expect send("hiker", "LIST\n") == whole
-  })
-}
-
-test "while memory is short, nothing is added, but what's stored can be sent again" {
-  with_server(() => {
-    sign_in("publisher")
-    put_pieces("r1 v1")
-    first = reroute(1, 10, "r1", "v1")
-    expect send("publisher", first) == "OK\n"
-
-    runtime.simulate_memory_shortage(true)
-    since = checkpoint()
-    put_pieces("r1 v1")  // They're stored already.
-    additions = [put_request("summit"), reroute(2, 20, "r1", "v1")]
-    for request in additions { expect send("publisher", request) == "ERR busy\n" }
-    expect since.was_logged("memory was short") and since.was_logged("raise STET_MEMORY")
-    for request in [put_request("r1"), first] { expect send("publisher", request) == "OK\n" }
-    expect send("hiker", "LIST\n") == "OK 1\nREGION ridge 1\nREGION valley 1\nEND\n"
-
-    runtime.simulate_memory_shortage(false)
-    for request in additions { expect send("publisher", request) == "OK\n" }
-  })
-}
-
-// The server, with each connection stopped once it needs more than SESSION_BYTES of memory.
-fn serve_with_small_sessions() -> u8 {
-  memory = Env.get("SESSION_BYTES")?.to_int() else panic("the test sets it")
-  listening = listener.Options { ..talk.options, limits: tasks.Limits { memory } }
-  serve(listening, data => saved_state_disk.open_in(database, data)) catch _ { return 1 }
-  0
-}
-
-test "wherever a write runs out of memory, it's told ERR busy, and can be sent again" {
-  sim.allow_panics(100)
-  request =
-    each(put_request("y".repeat(60_000)), "PUBLISH 1\nREGION ridge\n{listed("x").repeat(900)}END\n")
-
-  scenarios.run(
-    serve_with_small_sessions,
-    settings: ["--listen", "127.0.0.1:8090", "PUBLISHERS=survey:{token}", "SESSION_BYTES=9000000"],
-    () => {
-      sign_in("publisher")
-      put_pieces("x")
-      for kilobytes in 30..400 by 10 {
-        scenarios.kill()
-        scenarios.start(["SESSION_BYTES={kilobytes * 1_000}"])
-        sign_in("with {kilobytes}")
-        since = checkpoint()
-        reply = send("with {kilobytes}", request)
-        if reply == "OK\n" and kilobytes > 30 { return }  // The first has to be too little.
-        expect reply == "ERR busy\n" and since.was_logged("memory was short")
-      }
-
-      panic("it never had enough")
-    },
-  )
-}
 
 // ## Plans
 
@@ -317,53 +69,6 @@ test "a plan that's made during a publication has all of that edition or none of
     later = send("hiker", "PLAN\n{first_request}")
     expect later.contains("ridge 1 4") and later.contains("valley 1 4")
     expect reply == later or reply == first_plan() + "END\n"
-  })
-}
-
-// Others have every turn for such work, for the server's first 45 s.
-fn with_turns_taken(work: turns.Work, scenario: fn()) {
-  scenarios.run(
-    () => with slots.Slots = slots.SlotTable.new() {
-      tasks.cancel_when(main, () => {
-        _ = tasks.map_index(4, _ => {
-          turns.in_turn(work, () => tasks.sleep(45s)) catch _ { panic("the line was empty") }
-        })
-
-        _ = tasks.sleep(forever)
-      })
-    },
-    settings: ["--listen", "127.0.0.1:8090", "PUBLISHERS=survey:{token}"],
-    scenario,
-  )
-}
-
-test "a hiker who can't get a turn at planning is told to try later, and can" {
-  with_turns_taken(:plan(0), () => {
-    expect write_bytes("hiker", "PLAN\nEND\n", 35s).bytes() == "ERR busy\n"
-    expect send("hiker", "LIST\n") == "OK 0\nEND\n"
-    expect write_bytes("hiker", "PLAN\nEND\n", 35s).bytes() == "OK 0\nEND\n"
-  })
-}
-
-test "a large request waits for its turn or is told to try later, and a small one doesn't wait" {
-  (work, lines) =
-    each((turns.Work.plan(11), "WANT ridge\n"), (turns.Work.steps(11, 1), "REUSE\nWANT ridge\n"))
-  with_turns_taken(work, () => {
-    sign_in("publisher")
-    put_pieces("r1")
-    var edition = "PUBLISH 1\nREGION ridge\n{listed("r1")}", holdings = ""
-    for at in 0..10 { edition.add("CROSS n{at} path 0 0\n") }
-    for at in 0..10 {
-      edition.add("REGION n{at}\nCROSS ridge path 0 0\n")
-      holdings.add("HAVE n{at} 1\n")
-    }
-
-    expect send("publisher", "{edition}END\n") == "OK\n"
-    large = "PLAN\n{holdings}{lines}END\n"
-    expect write_bytes("large", large, 1s).bytes().is_empty()
-    expect write_bytes("small", "UPDATE\n{lines}END\n", 1s).bytes().ends_with("READY 1\nEND\n")
-    expect write_bytes("large", "", 35s).bytes() == "ERR busy\n"
-    expect write_bytes("large", large, 35s).bytes().starts_with("OK 1\n")
   })
 }
 
@@ -566,11 +271,6 @@ fn with_lettered_atlas(scenario: fn()) {
   })
 }
 
-fn expect_reuse(lines: Str, plan: Str, steps: Str) {
-  expect send("hiker", "PLAN\nREUSE\n{lines}END\n") == "{plan}END\n"
-  expect send("hiker", "UPDATE\n{lines}REUSE\nEND\n") == "{plan}{steps}END\n"
-}
-
 test "with REUSE, the held edition's pieces are copied, and only the new one is sent" {
   with_lettered_atlas(() => {
     lines = "HAVE ridge 1\nWANT ridge 2\n"
@@ -758,10 +458,6 @@ fn with_neighbors(scenario: fn()) {
   })
 }
 
-fn expect_one_group(lines: Str, moves: Str, cost: Str, steps: Str) {
-  expect_reuse(lines, "OK 1\nGROUP 1\n{moves}COST {cost}\n", "{steps}READY 1\n")
-}
-
 test "a new region copies the pieces that it shares with a held neighbor, but only with REUSE" {
   with_neighbors(() => {
     lines = "HAVE ridge 1\nWANT valley 1\n"
@@ -921,19 +617,15 @@ fn serve_from_slow_disk() -> u8 {
 // Publishes edition 1, whose ridge is the piece "summit", and then makes those rows unreadable.
 // `more` is any further lines of that edition.
 fn with_unreadable(key_part: Str, scenario: fn(), more: Str = "") {
-  scenarios.run(
-    serve_from_slow_disk,
-    settings: ["--listen", "127.0.0.1:8090", "PUBLISHERS=survey:{token}"],
-    () => {
-      sign_in("publisher")
-      put_pieces("summit")
-      ridge = "REGION ridge\n{listed("summit")}"
-      expect send("publisher", "PUBLISH 1\n{ridge}{more}END\n") == "OK\n"
-      scenarios.kill()
-      scenarios.start(["UNREADABLE={key_part}"])
-      scenario()
-    },
-  )
+  scenarios.run(serve_from_slow_disk, settings: usual_settings, () => {
+    sign_in("publisher")
+    put_pieces("summit")
+    ridge = "REGION ridge\n{listed("summit")}"
+    expect send("publisher", "PUBLISH 1\n{ridge}{more}END\n") == "OK\n"
+    scenarios.kill()
+    scenarios.start(["UNREADABLE={key_part}"])
+    scenario()
+  })
 }
 
 test "a stored piece that can't be read isn't acknowledged" {
