@@ -2,251 +2,14 @@
 import tasks
 import server/saved_state_disk
 import server/scenarios { checkpoint, send_sigterm, write_bytes }
-import ./scenes/protocol {
-  checksum_of, copied, large_pieces, listed, moved, put_request, reroute, supplied,
-}
+import ./scenes/atlases { publish_large_moor }
+import ./scenes/protocol { checksum_of, copied, large_pieces, listed, moved, put_request, supplied }
 import ./scenes/running {
   expect_one_group, expect_reuse, is_closed_after, put_pieces, send, sign_in, token, usual_settings,
   with_server,
 }
 
 with scenarios
-
-// ## Plans
-
-// Edition 2 reroutes the trail between ridge and valley. Coast is apart, and edition 3 revises it.
-fn with_atlas(scenario: fn()) {
-  with_server(() => {
-    sign_in("publisher")
-    put_pieces("r1 v1 r2 hut v2 lake mill c3")
-    for request in [
-      reroute(1, 10, "r1", "v1"),
-      reroute(2, 20, "r2 hut", "v2 lake mill"),
-      "PUBLISH 3\nREGION coast\n{listed("c3")}END\n",
-    ] {
-      expect send("publisher", request) == "OK\n"
-    }
-
-    scenario()
-  })
-}
-
-const first_request = "HAVE ridge 1\nHAVE valley 1\nWANT coast\nWANT ridge\nEND\n"
-
-fn first_plan() -> Text {
-  "OK 2\n"
-    + "GROUP 1\n"
-    + moved("coast - 3", "c3")
-    + "GROUP 2\n"
-    + moved("ridge 1 2", "r2 hut")
-    + moved("valley 1 2", "v2 lake mill", "forced ridge high-route 20 70")
-}
-
-test "a plan lists its groups, their sizes and the reason for each region" {
-  with_atlas(() => {
-    expect send("hiker", "PLAN\n{first_request}") == first_plan() + "END\n"
-    expect send("hiker", "PLAN\r\nHAVE coast 3\r\nWANT coast\r\nEND\r\n") == "OK 0\nEND\n"
-  })
-}
-
-test "a plan that can't be made says why, and the connection carries on" {
-  with_atlas(() => {
-    expect send("hiker", "PLAN\nWANT moor\nEND\n") == "ERR unknown moor\n"
-    expect send("hiker", "PLAN\nHAVE ridge 4\nWANT ridge\nEND\n") == "ERR unknown ridge 4\n"
-    expect send("hiker", "PLAN\nHAVE ridge 1\nHAVE valley 2\nEND\n")
-      == "ERR torn ridge valley high-route 10 70\n"
-  })
-}
-
-test "a plan that's made during a publication has all of that edition or none of it" {
-  with_atlas(() => {
-    put_pieces("r4 v4")
-    edition = reroute(4, 30, "r4", "v4")
-    (reply, _) = simulate(only: [], () => {
-      tasks.all(() => send("hiker", "PLAN\n{first_request}"), () => send("publisher", edition))
-    })
-
-    later = send("hiker", "PLAN\n{first_request}")
-    expect later.contains("ridge 1 4") and later.contains("valley 1 4")
-    expect reply == later or reply == first_plan() + "END\n"
-  })
-}
-
-// ## The order of a region's crossings
-
-fn forward_or_reversed(lines: [Text], is_reversed: Bool) -> Text {
-  if is_reversed { lines.reversed().join("") } else { lines.join("") }
-}
-
-test "after a border is changed back, the plan is the same in any order of the CROSS lines" {
-  reversed = each(0..8)  // It has a bit for each region.
-  with_server(() => {
-    sign_in("publisher")
-    for edition, (ab, to_c) in [(1, 1), (2, 2), (2, 1)] {
-      a = forward_or_reversed(["CROSS b t {ab} 0\n", "CROSS c t {to_c} 0\n"], (reversed & 1) != 0)
-      b = forward_or_reversed(["CROSS a t {ab} 0\n", "CROSS c t {to_c} 0\n"], (reversed & 2) != 0)
-      c = forward_or_reversed(["CROSS a t {to_c} 0\n", "CROSS b t {to_c} 0\n"], (reversed & 4) != 0)
-      request = "PUBLISH {edition + 1}\nREGION a\n{a}REGION b\n{b}REGION c\n{c}END\n"
-      expect send("publisher", request) == "OK\n"
-    }
-
-    expect send("hiker", "PLAN\nHAVE a 1\nHAVE b 1\nHAVE c 1\nWANT a 2\nEND\n")
-      == "OK 1\nGROUP 1\n{moved("a 1 3", "")}{moved("b 1 3", "", "forced a t 2 0")}END\n"
-  })
-}
-
-fn two_trails(edition: Int, trails: [Str]) -> Text {
-  "PUBLISH {edition}\n"
-    + "REGION a\n{trails.map(trail => "CROSS b {trail} {edition} 0\n").join("")}"
-    + "REGION b\n{trails.map(trail => "CROSS a {trail} {edition} 0\n").join("")}"
-    + "END\n"
-}
-
-test "a reply names the first trail by name, and an edition can be sent again in another order" {
-  with_server(() => {
-    sign_in("publisher")
-    for trails in [["west"[..], "east"], ["east", "west"]] {
-      for edition in 1..=2 {
-        expect send("publisher", two_trails(edition, trails)) == "OK\n"
-      }
-
-      expect send("hiker", "PLAN\nHAVE a 1\nHAVE b 1\nWANT a\nEND\n")
-        == "OK 1\nGROUP 1\n{moved("a 1 2", "")}{moved("b 1 2", "", "forced a east 2 0")}END\n"
-      expect send("hiker", "PLAN\nHAVE a 1\nHAVE b 2\nEND\n") == "ERR torn a b east 1 0\n"
-    }
-  })
-}
-
-test "neighbors and trails go in ASCII order, and then latitudes and longitudes as numbers" {
-  (first, second) = each(
-    ("n-1 t 0 0", "n0 a 0 0"),
-    ("n10 t 0 0", "n9 t 0 0"),
-    ("n9 t-z 5 5", "n9 t0 0 0"),
-    ("n9 t 9 5", "n9 t 10 0"),
-    ("n9 t -2 0", "n9 t -1 0"),
-    ("n9 t 0 9", "n9 t 0 10"),
-  )
-
-  crossings = forward_or_reversed(["CROSS {first}\n", "CROSS {second}\n"], each(false, true))
-  neighbors = ["n-1", "n0", "n10", "n9"]
-  with_server(() => {
-    sign_in("publisher")
-    regions = neighbors.map(name => "REGION {name}\n").join("")
-    expect send("publisher", "PUBLISH 1\nREGION a\n{crossings}END\n") == "OK\n"
-    expect send("publisher", "PUBLISH 2\nREGION a\n{regions}END\n") == "OK\n"
-
-    holdings = neighbors.map(name => "HAVE {name} 2\n").join("")
-    expect send("hiker", "PLAN\nHAVE a 1\n{holdings}END\n") == "ERR torn a {first}\n"
-  })
-}
-
-test "a torn edition is told its first crossing in stored order, and the connection carries on" {
-  with_server(() => {
-    sign_in("publisher")
-    expect send("publisher", "PUBLISH 1\nREGION a\nREGION b\nEND\n") == "OK\n"
-    crossings = "CROSS b west 1 0\nCROSS b east 10 0\nCROSS b east 9 0\n"
-    expect send("publisher", "PUBLISH 2\nREGION a\n{crossings}END\n") == "ERR torn a b east 9 0\n"
-    expect send("publisher", "LIST\n") == "OK 1\nREGION a 1\nREGION b 1\nEND\n"
-  })
-}
-
-// ## Updates
-
-fn first_update() -> Text {
-  first_plan()
-    + "{supplied("coast", 0, "c3")}READY 1\n"
-    + "{supplied("ridge", 0, "r2 hut")}{supplied("valley", 0, "v2 lake mill")}READY 2\n"
-    + "END\n"
-}
-
-test "an update sends its plan, and then each group's pieces before it calls that group ready" {
-  with_atlas(() => {
-    scenarios.power_loss()
-    scenarios.start([])
-    expect send("hiker", "UPDATE\n{first_request}") == first_update()
-  })
-}
-
-test "hikers who update at once each get all of their update" {
-  with_atlas(() => {
-    replies = simulate(
-      only: [],
-      () => tasks.map_index(6, i => send("hiker-{i}", "UPDATE\n{first_request}")),
-    )
-    expect replies == List.filled(6, first_update())
-  })
-}
-
-test "a hiker who stalls holds nobody up, and isn't disturbed by a new edition" {
-  with_atlas(() => {
-    put_pieces("{large_pieces} v4")
-    expect send("publisher", reroute(4, 30, large_pieces, "v4")) == "OK\n"
-
-    request = "UPDATE\nHAVE ridge 2\nHAVE valley 2\nWANT ridge\nEND\n"
-    start = scenarios.write_bytes_until("slow", request, 0s, _ => true).bytes().utf8_lossy()
-    scenarios.wait(1s)
-    put_pieces("r5 v5")
-    expect send("publisher", reroute(5, 40, "r5", "v5")) == "OK\n"
-    expect send("quick", request).ends_with("{supplied("valley", 0, "v5")}READY 1\nEND\n")
-
-    expect not start.contains("READY")
-    expect (start + send("slow", "")).ends_with(
-      "{supplied("ridge", 0, large_pieces)}{supplied("valley", 0, "v4")}READY 1\nEND\n"
-    )
-  })
-}
-
-// ## Resuming
-
-test "an update resumes after any piece, despite a restart and a newer edition" {
-  with_atlas(() => {
-    put_pieces("r4 v4")
-    expect send("publisher", reroute(4, 30, "r4", "v4")) == "OK\n"
-    scenarios.kill()
-    scenarios.start([])
-
-    // The hiker has switched on the first group of `first_plan`, and asks for the rest of it.
-    for count in 0..=5 {
-      (of_ridge, of_valley) = (min(count, 2), max(count - 2, 0))
-      request = "UPDATE\nHAVE coast 3\nHAVE ridge 1\nHAVE valley 1\nWANT ridge 2\nWANT valley 2\n"
-        + "GOT ridge 2 {of_ridge}\nGOT valley 2 {of_valley}\nEND\n"
-      expect send("hiker", request)
-        == "OK 1\nGROUP 1\n"
-          + moved("ridge 1 2", "r2 hut")
-          + moved("valley 1 2", "v2 lake mill")
-          + supplied("ridge", of_ridge, ["r2", "hut"][of_ridge..].join(" "))
-          + supplied("valley", of_valley, ["v2", "lake", "mill"][of_valley..].join(" "))
-          + "READY 1\nEND\n"
-    }
-  })
-}
-
-test "a download whose reading isn't seen for a minute is reset, and can be resumed" {
-  with_atlas(() => {
-    put_pieces(large_pieces)
-    expect send("publisher", "PUBLISH 4\nREGION moor\n{listed(large_pieces)}END\n") == "OK\n"
-
-    pause = each(55s, 65s)
-    _ = scenarios.write_bytes_until("slow", "UPDATE\nWANT moor\nEND\n", 0s, _ => true)
-    scenarios.wait(pause)
-    rest = write_bytes("slow", "", 10s)
-    expect rest.bytes().ends_with("READY 1\nEND\n") == (pause < 1m)
-    expect send("again", "UPDATE\nWANT moor 4\nGOT moor 4 1\nEND\n")
-      .ends_with("wished\n{supplied("moor", 1, "large-b large-c")}READY 1\nEND\n")
-  })
-}
-
-test "pieces of another edition or an unplanned region aren't counted as received" {
-  with_atlas(() => {
-    expect send("hiker", "UPDATE\nGOT ridge 1 1\nGOT moor 2 9\n{first_request}") == first_update()
-  })
-}
-
-test "a device can't have received more pieces than there are" {
-  with_atlas(() => {
-    expect is_closed_after("UPDATE\nGOT valley 2 4\n{first_request}", "ERR bad\n")
-  })
-}
 
 // ## Reusing pieces
 
@@ -370,8 +133,7 @@ test "with REUSE, a plan may still be empty or refused" {
 
 test "an edition that appears during a download doesn't change what its COST promised" {
   with_lettered_atlas(() => {
-    put_pieces(large_pieces)
-    expect send("publisher", "PUBLISH 5\nREGION moor\n{listed(large_pieces)}END\n") == "OK\n"
+    publish_large_moor(5)
 
     request = "UPDATE\nREUSE\nWANT moor\nWANT lake\nGOT lake 6 {each(2, 3)}\nEND\n"
     start = scenarios.write_bytes_until("slow", request, 0s, _ => true).bytes().utf8_lossy()
