@@ -204,8 +204,8 @@ The proofs take the store's and the token library's word for what they do. They 
 - A piece or a list of pieces that's damaged on disk gets `ERR down`, and the log names it. test/damaged_piece.py takes a backup and restores it with the commands above.
 - What a stranger is told doesn't depend on the publishers' tokens or names, and a token isn't logged or saved. Timing isn't tested.
 - The work of choosing editions and groups grows only in step with the borders and histories of the regions that a request names. It's written to read each of their revisions at most nine times as it chooses editions, and test/staircase.py times the worst request that's known. There's no limit on how often a client may ask.
-- A small update is complete within a second, while 60 callers' heavy requests are being worked out. test/heavy_reuse.py tries seven kinds of those.
-- A write that runs out of memory is told `ERR busy`, and a lack of memory gets nobody `ERR down`. test/random_shortage.py draws editions, limits and crowds.
+- A small update is complete within a second, while 60 callers' heavy requests are being worked out. test/small_beside_heavy.py tries seven kinds of those.
+- A write that runs out of memory is told `ERR busy`, and a lack of memory gets nobody `ERR down`. test/memory_never_err_down.py draws editions, limits and crowds.
 - A large request that finds the server short of memory, or gets no turn in 30 s, is told `ERR busy`. Hundreds of unfinished downloads or short requests can still fill a small server's memory, and some clients, even publishers, are then reset with no reply.
 
 ## The code

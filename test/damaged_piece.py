@@ -5,7 +5,7 @@ import random
 import subprocess
 
 from support.client import Client, Publisher, checksum
-from support.damage import DOWN, damage, put_padding, running, update, was_logged
+from support.damage import DOWN, damage, push_out_of_journal, running, update, was_logged
 
 # These are README.md's commands.
 BACK_UP = "cp -a data backup-1 && sync"
@@ -30,7 +30,7 @@ with running():
     publisher = Publisher()
     a, b, c = map(publisher.put, (A, B, C))
     publisher.publish(1, ["REGION ridge", a, b, "REGION lake", c])
-    put_padding(publisher, rng)
+    push_out_of_journal(publisher, rng)
 
 subprocess.run(BACK_UP, shell=True, check=True)
 damage([B[30_000:]])

@@ -6,7 +6,7 @@ import random
 import shutil
 
 from support.client import Client, Publisher, checksum
-from support.damage import DOWN, damage, put_padding, running, update, was_logged
+from support.damage import DOWN, damage, push_out_of_journal, running, update, was_logged
 
 # Small pieces share a block of the file, so damage to one can cost its neighbors too.
 SIZES = [16, 300, 4_000, 60_000, 65_536]
@@ -21,7 +21,7 @@ def publish(revisions, rng):
         for region in REGIONS:
             lines += [f"REGION {region}", *map(publisher.put, revisions[region, edition])]
         publisher.publish(edition, lines)
-    put_padding(publisher, rng)
+    push_out_of_journal(publisher, rng)
 
 
 def is_served(log, region, edition, index, piece):

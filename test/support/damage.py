@@ -17,8 +17,8 @@ def running():
         assert process.wait(60) == 0
 
 
-def put_padding(publisher, rng):
-    """Moves the earlier pieces out of the journal, where damage would stop the server starting."""
+def push_out_of_journal(publisher, rng):
+    """Stores enough to move the earlier pieces out of the journal, where damage stops a start."""
     for _ in range(1_500):
         publisher.put(rng.randbytes(65_536))
 
