@@ -1,11 +1,11 @@
 #!/usr/bin/env python3
 """A piece is damaged on disk. Its publisher finds that out, and restores a backup."""
-import hashlib
 import random
 import subprocess
 
-from support.client import Client, Publisher, checksum
+from support.client import Client, Publisher
 from support.damage import DOWN, damage, push_out_of_journal, running, update, was_logged
+from support.protocol import checksum, checksum_of_list
 
 # These are README.md's commands.
 BACK_UP = "cp -a data backup-1 && sync"
@@ -18,7 +18,7 @@ READY = [["READY", "1"], ["END"]]
 
 def plan(region, *pieces):
     size = sum(map(len, pieces))
-    listed = checksum(b"".join(hashlib.sha256(piece).digest() for piece in pieces))
+    listed = checksum_of_list(pieces)
     return [["GROUP", "1"], f"MOVE {region} - 1 {size} {len(pieces)} {listed} wished".split()]
 
 

@@ -1,10 +1,10 @@
 #!/usr/bin/env python3
 """A device updates over a link that keeps dropping, from a server that keeps being killed."""
-import hashlib
 import random
 import signal
 
-from support.client import Client, Publisher, checksum, server
+from support.client import Client, Publisher, server
+from support.protocol import checksum_of_list
 
 # Six regions in a row. Edition 2 revises all of them, and reroutes every border but the middle one.
 REGIONS = [f"r{i}" for i in range(6)]
@@ -73,7 +73,7 @@ class Device:
         for region, edition, expected in group:
             pieces = self.received.pop((region, edition))
             assert pieces == PIECES[region, edition]
-            assert checksum(b"".join(hashlib.sha256(piece).digest() for piece in pieces)) == expected
+            assert checksum_of_list(pieces) == expected
             self.held[region] = edition
 
         for i in range(len(REGIONS) - 1):

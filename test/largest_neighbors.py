@@ -1,34 +1,27 @@
 #!/usr/bin/env python3
 """A group copies from the most neighbors, and from the largest, or is told `ERR busy`."""
 import contextlib
-import hashlib
 import shutil
 import socket
 from concurrent.futures import ThreadPoolExecutor
 
-from support.client import Client, Publisher, checksum, server
+from support.client import Client, Publisher, put_all, server
+from support.protocol import checksum_of_list, revision
 
 MOST_PIECES, MOST_CROSSINGS = 65_536, 1_000
 PIECES = [index.to_bytes(4, "big") for index in range(MOST_CROSSINGS)]
 NAMES = [f"{index:03}".rjust(64, "n") for index in range(MOST_CROSSINGS)]
 
 
-def revision(region, neighbors, pieces):
-    crossings = (f"CROSS {neighbor} path 0 0" for neighbor in neighbors)
-    return [f"REGION {region}", *crossings, *(f"PIECE {checksum(piece)}" for piece in pieces)]
-
-
 def publish(editions):
+    put_all(PIECES)
     publisher = Publisher()
-    for piece in PIECES:
-        publisher.put(piece)
     for edition, lines in enumerate(editions, 1):
         publisher.publish(edition, lines)
 
 
 def copy(words, pieces):
-    listed = checksum(b"".join(hashlib.sha256(piece).digest() for piece in pieces))
-    return f"COPY {words} {listed}"
+    return f"COPY {words} {checksum_of_list(pieces)}"
 
 
 def update(*lines):

@@ -1,11 +1,11 @@
 #!/usr/bin/env python3
 """REUSE works for revisions with the most pieces, or is told `ERR busy`, and others are served."""
 import contextlib
-import hashlib
 import socket
 from concurrent.futures import ThreadPoolExecutor
 
-from support.client import Client, Publisher, checksum, server
+from support.client import Client, Publisher, put_all, server
+from support.protocol import checksum_of_list, listed, revision
 
 MOST = 65_536
 OLD = [index.to_bytes(4, "big") for index in range(MOST)]
@@ -20,34 +20,22 @@ APART = [f"WANT {spoke}" for spoke in SPOKES]
 TOGETHER = ["HAVE hub 3", *APART]
 
 
-def listed(pieces):
-    return [f"PIECE {checksum(piece)}" for piece in pieces]
-
-
-def put_all(pieces):
-    publisher = Publisher()
-    for piece in pieces:
-        publisher.put(piece)
-
-
 def publish():
-    with ThreadPoolExecutor(64) as pool:
-        list(pool.map(put_all, [[b"new!"], *(OLD[i::64] for i in range(64))]))
-
+    put_all([*OLD, b"new!"])
     publisher = Publisher()
     publisher.publish(1, ["REGION alike", *listed(SAME), "REGION small", *listed(SAME)])
     publisher.publish(2, ["REGION alike", *listed(SAME) * MOST])
     publisher.publish(3, ["REGION alike", *listed(SAME) * MOST, "REGION hub"])
-    publisher.publish(4, ["REGION hub", *(f"CROSS {spoke} path 0 0" for spoke in SPOKES)])
+    publisher.publish(4, revision("hub", SPOKES, []))
     for edition, pieces in ((5, OLD), (6, NEW), (7, OLD[::-1])):
         publisher.publish(edition, ["REGION big", *listed(pieces)])
     for edition, spoke in enumerate(SPOKES, 8):
         pieces = OLD if spoke == SPOKES[0] else OLD[::-1] if edition % 2 else NEW
-        publisher.publish(edition, [f"REGION {spoke}", "CROSS hub path 0 0", *listed(pieces)])
+        publisher.publish(edition, revision(spoke, ["hub"], pieces))
 
 
 def copy(words, pieces):
-    return ["COPY", *words.split(), checksum(b"".join(hashlib.sha256(p).digest() for p in pieces))]
+    return ["COPY", *words.split(), checksum_of_list(pieces)]
 
 
 def update(*lines):

@@ -5,8 +5,9 @@ import random
 import time
 from concurrent.futures import ThreadPoolExecutor
 
-from support.client import Client, Publisher, checksum, server
+from support.client import Client, Publisher, server
 from support.memory import BUSY, OK, Writer, fresh_server, regions, stalled_request
+from support.protocol import checksum
 
 X = f"PIECE {checksum(b'x')}"
 

@@ -1,12 +1,12 @@
 #!/usr/bin/env python3
 """Wherever the damage is, a PUT is OK just if hikers can have the piece, and the log says where."""
 import contextlib
-import hashlib
 import random
 import shutil
 
-from support.client import Client, Publisher, checksum
+from support.client import Client, Publisher
 from support.damage import DOWN, damage, push_out_of_journal, running, update, was_logged
+from support.protocol import checksum, listed
 
 # Small pieces share a block of the file, so damage to one can cost its neighbors too.
 SIZES = [16, 300, 4_000, 60_000, 65_536]
@@ -81,7 +81,7 @@ def check_damaged_list(rng):
     with running():
         publish(revisions, rng)
 
-    damage([hashlib.sha256(pieces[-1]).digest()])
+    damage([bytes.fromhex(checksum(pieces[-1]))])
 
     with running() as log:
         assert update(f"WANT {region} {edition}")[2:] == [DOWN]
@@ -95,7 +95,7 @@ def check_damaged_list(rng):
             assert Client().ask(*request, f"GOT {region} {edition} 1", "END") == DOWN
             assert was_logged(log, region, f"edition {edition}")
 
-        lines = [f"PIECE {checksum(piece)}" for piece in pieces]
+        lines = listed(pieces)
         assert Publisher().ask(f"PUBLISH {edition}", f"REGION {region}", *lines, "END") == DOWN
 
 

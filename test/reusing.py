@@ -1,10 +1,10 @@
 #!/usr/bin/env python3
 """A device copies pieces, loses its link and throws groups away, while editions keep appearing."""
 import contextlib
-import hashlib
 import random
 
-from support.client import Client, Publisher, checksum, server
+from support.client import Client, Publisher, server
+from support.protocol import checksum_of_list
 
 # A trail joins the two regions of each pair, so they may have to move together.
 PAIRS = [("ridge", "valley"), ("coast", "moor")]
@@ -13,10 +13,6 @@ NEIGHBOR = dict(PAIRS) | {b: a for a, b in PAIRS}
 
 rng = random.Random(1)
 POOL = [rng.randbytes(rng.randint(1, 300)) for _ in range(40)]
-
-
-def checksum_of_list(pieces):
-    return checksum(b"".join(hashlib.sha256(piece).digest() for piece in pieces))
 
 
 class Atlas:

@@ -1,13 +1,12 @@
 #!/usr/bin/env python3
 """However heavy other people's requests are, a small update is complete within a second."""
 import contextlib
-import hashlib
 import pathlib
 import socket
 import time
-from concurrent.futures import ThreadPoolExecutor
 
-from support.client import Client, Publisher, checksum, server
+from support.client import Client, Publisher, put_all, server
+from support.protocol import checksum_of_list, revision
 
 PIECES = [index.to_bytes(4, "big") for index in range(65_536)]
 BIG, SMALL = [f"b{at}" for at in range(8)], [f"s{at}" for at in range(900)]
@@ -30,22 +29,8 @@ HEAVY = {
 }
 
 
-def revision(region, neighbors, pieces):
-    crossings = (f"CROSS {neighbor} path 0 0" for neighbor in neighbors)
-    return [f"REGION {region}", *crossings, *(f"PIECE {checksum(piece)}" for piece in pieces)]
-
-
-def put_all(pieces):
-    publisher = Publisher()
-    for piece in pieces:
-        publisher.put(piece)
-
-
 def publish():
-    pieces = PIECES + [name.encode() for name in SMALL]
-    with ThreadPoolExecutor(64) as pool:
-        list(pool.map(put_all, (pieces[at::64] for at in range(64))))
-
+    put_all(PIECES + [name.encode() for name in SMALL])
     publisher = Publisher()
     for edition, name in enumerate(BIG, 1):
         publisher.publish(edition, revision(name, SMALL, PIECES))
@@ -66,7 +51,7 @@ def check_alone():
     client.socket.shutdown(socket.SHUT_WR)
     expected = ["OK 900"]
     for at, name in enumerate(SMALL, 1):
-        move = f"MOVE {name} - 9 {len(name)} 1 {checksum(hashlib.sha256(name.encode()).digest())}"
+        move = f"MOVE {name} - 9 {len(name)} 1 {checksum_of_list([name.encode()])}"
         expected += [f"GROUP {at}", f"{move} wished", f"COST {len(name)} 1"]
     assert client.input.read().decode().splitlines() == [*expected, "END"]
 

@@ -1,16 +1,14 @@
 """Starts the built server, and talks to it as a publisher or a device would."""
 import contextlib
-import hashlib
 import os
 import socket
 import subprocess
+from concurrent.futures import ThreadPoolExecutor
+
+from support.protocol import checksum
 
 TOKEN = "0123456789abcdef0123456789abcdef"
 PORT = int(os.environ["PORT"])
-
-
-def checksum(data):
-    return hashlib.sha256(data).hexdigest()
 
 
 @contextlib.contextmanager
@@ -85,3 +83,15 @@ class Publisher(Client):
     def publish(self, edition, lines):
         reply = self.ask(f"PUBLISH {edition}", *lines, "END")
         assert reply == ["OK"], reply
+
+
+def put_all(pieces):
+    """Stores the pieces from many connections, since each PUT waits for the disk."""
+
+    def put_share(share):
+        with contextlib.closing(Publisher()) as publisher:
+            for piece in share:
+                publisher.put(piece)
+
+    with ThreadPoolExecutor(64) as pool:
+        list(pool.map(put_share, (pieces[at::64] for at in range(64))))
