@@ -7,7 +7,8 @@ import time
 from concurrent.futures import ThreadPoolExecutor
 
 from support.client import Client, Publisher
-from support.memory import BUSY, Writer, fresh_server, regions
+from support.memory import Writer, fresh_server, regions
+from support.protocol import BUSY
 
 
 def peak_megabytes(process):

@@ -3,9 +3,9 @@
 import random
 import subprocess
 
-from support.client import Client, Publisher
-from support.damage import DOWN, damage, push_out_of_journal, running, update, was_logged
-from support.protocol import checksum, checksum_of_list
+from support.client import Client, Publisher, update
+from support.damage import damage, push_out_of_journal, running, was_logged
+from support.protocol import DOWN, END, OK, checksum, moved, supplied
 
 # These are README.md's commands.
 BACK_UP = "cp -a data backup-1 && sync"
@@ -13,17 +13,11 @@ RESTORE = "mv data data-damaged && cp -a backup-1 data && sync"
 
 rng = random.Random(1)
 A, B, C = (rng.randbytes(60_000) for _ in range(3))
-READY = [["READY", "1"], ["END"]]
+READY = [["READY", "1"], END]
 
 
 def plan(region, *pieces):
-    size = sum(map(len, pieces))
-    listed = checksum_of_list(pieces)
-    return [["GROUP", "1"], f"MOVE {region} - 1 {size} {len(pieces)} {listed} wished".split()]
-
-
-def sent(region, *pieces):
-    return [["PIECE", region, str(index), piece] for index, piece in enumerate(pieces)]
+    return [["OK", "1"], ["GROUP", "1"], moved(f"{region} - 1", pieces)]
 
 
 with running():
@@ -36,7 +30,7 @@ subprocess.run(BACK_UP, shell=True, check=True)
 damage([B[30_000:]])
 
 with running() as log:
-    assert update("WANT ridge") == plan("ridge", A, B) + sent("ridge", A) + [DOWN]
+    assert update("WANT ridge") == plan("ridge", A, B) + supplied("ridge", 0, [A]) + [DOWN]
     assert was_logged(log, checksum(B), "ridge", "edition 1", "index 1")
 
     publisher = Publisher()
@@ -44,22 +38,23 @@ with running() as log:
     assert was_logged(log, checksum(B))
 
     publisher = Publisher()
-    assert publisher.ask_put(A) == publisher.ask_put(C) == ["OK"]
+    assert publisher.ask_put(A) == publisher.ask_put(C) == OK
     assert publisher.ask_put(C, under=checksum(B)) == ["ERR", "checksum"]
 
-    assert update("WANT lake") == plan("lake", C) + sent("lake", C) + READY
+    assert update("WANT lake") == plan("lake", C) + supplied("lake", 0, [C]) + READY
     assert update("WANT ridge", "GOT ridge 1 2") == plan("ridge", A, B) + READY
 
     # An edition may list a damaged piece. This one is newer than the backup.
     later = ["REGION lake", publisher.put(b"jetty"), b]
     publisher.publish(2, later)
-    later_plan = update("HAVE lake 1", "WANT lake")[:2]
+    later_plan = update("HAVE lake 1", "WANT lake")[:3]
+    assert later_plan[0] == ["OK", "1"]
 
 subprocess.run(RESTORE, shell=True, check=True)
 
 with running():
-    assert Publisher().ask_put(B) == ["OK"]
-    assert update("WANT ridge") == plan("ridge", A, B) + sent("ridge", A, B) + READY
+    assert Publisher().ask_put(B) == OK
+    assert update("WANT ridge") == plan("ridge", A, B) + supplied("ridge", 0, [A, B]) + READY
 
     # A device that holds the lost edition is refused, until that has been published again.
     request = ["PLAN", "HAVE lake 2", "WANT ridge", "END"]
@@ -69,4 +64,5 @@ with running():
     publisher.put(b"jetty")
     publisher.publish(2, later)
     assert Client().ask(*request) == ["OK", "1"]
-    assert update("HAVE lake 1", "WANT lake") == later_plan + sent("lake", b"jetty", B) + READY
+    pieces = supplied("lake", 0, [b"jetty", B])
+    assert update("HAVE lake 1", "WANT lake") == later_plan + pieces + READY

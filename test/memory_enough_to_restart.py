@@ -5,6 +5,7 @@ import random
 import shutil
 
 from support.client import Client, Publisher, server
+from support.protocol import BUSY, OK
 
 # A shape is a region's neighbors, the trails to each, and the length of their names. A table that's
 # just over a power of two grows the most when it's read back.
@@ -36,11 +37,11 @@ for shape in [(40, 1, 1), *random.Random(1).sample(SHAPES, 5)]:
         publisher = Publisher()
         for edition in itertools.count(1):
             reply = publisher.ask(f"PUBLISH {edition}", *edition_lines(shape, edition), "END")
-            if reply != ["OK"]:
+            if reply != OK:
                 break
 
         # That's some 100,000 lines, so the server hasn't given up early.
-        assert edition > 100 and reply == ["ERR", "busy"], (shape, edition, reply)
+        assert edition > 100 and reply == BUSY, (shape, edition, reply)
         check_serves(shape, edition - 1)
 
     with server(STET_MEMORY="64M"):

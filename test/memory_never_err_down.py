@@ -6,8 +6,8 @@ import time
 from concurrent.futures import ThreadPoolExecutor
 
 from support.client import Client, Publisher, server
-from support.memory import BUSY, OK, Writer, fresh_server, regions, stalled_request
-from support.protocol import checksum
+from support.memory import Writer, fresh_server, regions, stalled_request
+from support.protocol import BUSY, OK, checksum
 
 X = f"PIECE {checksum(b'x')}"
 
@@ -20,18 +20,18 @@ def draw_edition(rng):
     return count, regions(count, crossings + [X] * (each - len(crossings)))
 
 
-def update(*lines):
-    """A crowd may cut a hiker off, as README.md says."""
+def check_not_refused(*lines):
+    """An UPDATE may be told `ERR busy`, or a crowd may cut it off, as README.md says."""
     with contextlib.closing(Client()) as hiker, contextlib.suppress(ConnectionError):
-        hiker.socket.sendall("\n".join(["UPDATE", *lines, "END\n"]).encode())
-        while (line := hiker.input.readline()) not in (b"", b"END\n", b"ERR busy\n"):
-            assert not line.startswith(b"ERR"), line
+        hiker.send("UPDATE", *lines, "END")
+        for words in hiker.reply():
+            assert words[0] != "ERR" or words == BUSY, words
 
 
 def gather_crowd(size):
     with contextlib.ExitStack() as crowd:
         for _ in range(size):
-            crowd.callback(stalled_request().close)
+            crowd.callback(stalled_request(may_be_reset=True).close)
             time.sleep(0.003)
         time.sleep(1)
 
@@ -64,8 +64,8 @@ def check(limit, crowd_size, rng):
             publish,
             lambda: new.put(rng.randbytes(65_536)),
             lambda: again.put(rng.choice(stored)),
-            lambda: update("WANT r0 1", "GOT r0 1 890"),
-            lambda: update("WANT r0 1", "REUSE"),
+            lambda: check_not_refused("WANT r0 1", "GOT r0 1 890"),
+            lambda: check_not_refused("WANT r0 1", "REUSE"),
         ]
         replies = [reply for some in pool.map(repeat, requests) for reply in some]
         crowd.result()

@@ -2,14 +2,12 @@
 """However large a request is for the server's memory, it's answered or told `ERR busy`."""
 import itertools
 import shutil
-import socket
 import threading
 import time
 from concurrent.futures import ThreadPoolExecutor
 
-from support.client import TOKEN, Client, Publisher, server
-
-BUSY = [b"ERR busy\n"]
+from support.client import TOKEN, Client, Publisher, reply_to, server
+from support.protocol import BUSY, END, OK, encode
 
 
 def name(text):
@@ -22,35 +20,17 @@ def revisions(regions, neighbors):
         yield from (f"CROSS {name(f'n{region}-{i}')} {name('path')} 0 0" for i in range(neighbors))
 
 
-def encode(*lines):
-    return "".join(f"{line}\n" for line in lines).encode()
-
-
-def reply_to(request):
-    """Closes its sending side, so that the server gives up at once if it has to wait for memory."""
-    client = Client()
-    client.socket.sendall(request)
-    client.socket.shutdown(socket.SHUT_WR)
-    reply = client.input.readlines()
-    client.close()
-    return reply
-
-
-def is_planned(request, region_count):
-    """The request wishes for that many regions, and holds none."""
-    reply = reply_to(request)
-    assert reply == BUSY or (len(reply), reply[-1]) == (2 + 2 * region_count, b"END\n"), reply[:2]
-    return reply != BUSY
-
-
-def wishes(region_count):
-    return [f"WANT {name(f'r{region}')}" for region in range(region_count)]
+def is_planned(region_count):
+    """Wishes for that many regions, and holds none."""
+    reply = reply_to("PLAN", *(f"WANT {name(f'r{at}')}" for at in range(region_count)), "END")
+    assert reply == [BUSY] or (len(reply), reply[-1]) == (2 + 2 * region_count, END), reply[:2]
+    return reply != [BUSY]
 
 
 def is_published(edition, lines):
-    reply = reply_to(encode(f"AUTH {TOKEN}", f"PUBLISH {edition}", *lines, "END"))
-    assert reply in ([b"OK\n", b"OK\n"], [b"OK\n", *BUSY]), reply
-    return reply[1:] != BUSY
+    reply = reply_to(f"AUTH {TOKEN}", f"PUBLISH {edition}", *lines, "END")
+    assert reply in ([OK, OK], [OK, BUSY]), reply
+    return reply == [OK, OK]
 
 
 # One hiker asks for the whole atlas, as it grows until the server takes no more.
@@ -61,7 +41,7 @@ for neighbors in (12, 40, 999):
             count = edition * step
             if not is_published(edition, revisions(range(count - step, count), neighbors)):
                 break
-            answers.append(is_planned(encode("PLAN", *wishes(count), "END"), count))
+            answers.append(is_planned(count))
 
         assert all(answers[:5]) and not answers[-1], (neighbors, answers)
     shutil.rmtree("data")
@@ -87,9 +67,10 @@ with server(STET_MEMORY="128M"):
         for at in range(0, len(request), 65_536):
             client.socket.sendall(request[at : at + 65_536])
             time.sleep(0.01)
-        line = client.input.readline()
+        line = client.line()
         client.close()
         return line
 
     with ThreadPoolExecutor(100) as pool:
-        assert set(pool.map(first_line, range(100))) - set(BUSY) == {b"OK 0\n"}
+        answers = [line for line in pool.map(first_line, range(100)) if line != BUSY]
+    assert answers and all(line == ["OK", "0"] for line in answers), answers

@@ -1,9 +1,10 @@
 #!/usr/bin/env python3
 """As memory fills up, each large request gets its whole reply or `ERR busy`, and is never reset."""
-import socket
 import time
 
-from support.client import Client, Publisher, server
+from support.client import Publisher, reply_to, server
+from support.memory import stalled_request
+from support.protocol import BUSY, END
 
 NAMES = [f"r{i}".ljust(64, "x") for i in range(10_000)]
 BIG = NAMES[0]  # This region has the most pieces that one may have.
@@ -20,43 +21,27 @@ LARGE = [
 ]
 
 
-def start(lines):
-    client = Client()
-    client.socket.sendall("".join(f"{line}\n" for line in lines).encode())
-    return client
-
-
-def reply_to(lines):
-    """Closes its sending side, so that the server gives up at once if it has to wait for memory."""
-    client = start(lines)
-    client.socket.shutdown(socket.SHUT_WR)
-    reply = client.input.readlines()
-    client.close()
-    return reply
-
-
 with server(STET_MEMORY="64M"):
     publisher = Publisher()
     pieces = [publisher.put(b"x")] * 65_536
     publisher.publish(1, [f"REGION {BIG}", *pieces, *(f"REGION {name}" for name in NAMES[1:])])
-    small_reply = reply_to(SMALL)
-    whole_replies = [reply_to(request) for request, _ in LARGE]
-    assert all(reply[-1] == b"END\n" for reply in [small_reply, *whole_replies])
+    small_reply = reply_to(*SMALL)
+    whole_replies = [reply_to(*request) for request, _ in LARGE]
+    assert all(reply[-1] == END for reply in [small_reply, *whole_replies])
 
-    # Each of these holds memory with a request that never ends, and is too short to be refused.
     stalled = []
     for (request, lines_before), whole in zip(LARGE, whole_replies):
-        while (reply := reply_to(request)) == whole:
+        while (reply := reply_to(*request)) == whole:
             assert len(stalled) < 600, "the server never ran short of memory"
-            stalled += (start(["PLAN", *(f"GOT {n} 1 1" for n in NAMES[:990])]) for _ in range(4))
+            stalled += (stalled_request() for _ in range(4))
 
-        assert reply == whole[:lines_before] + [b"ERR busy\n"], (request[:2], reply[:5])
-        assert reply_to(SMALL) == small_reply
+        assert reply == whole[:lines_before] + [BUSY], (request[:2], reply[:5])
+        assert reply_to(*SMALL) == small_reply
 
     for client in stalled:
         client.close()
 
     deadline = time.monotonic() + 10
     for (request, _), whole in zip(LARGE, whole_replies):
-        while (reply := reply_to(request)) != whole:
-            assert reply[-1] == b"ERR busy\n" and time.monotonic() < deadline, reply[:5]
+        while (reply := reply_to(*request)) != whole:
+            assert reply[-1] == BUSY and time.monotonic() < deadline, reply[:5]

@@ -5,7 +5,8 @@ import itertools
 import random
 
 from support.client import Client, Publisher, server
-from support.memory import BUSY, OK, Writer, fresh_server, regions, stalled_request
+from support.memory import Writer, fresh_server, regions, stalled_request
+from support.protocol import BUSY, OK
 
 
 def listed_regions():
@@ -50,7 +51,7 @@ def check_crowd():
         writer, edition = Writer(is_in_crowd=True), 1
         lines = regions(1, [Publisher().put(b"x")] * 900)
         for _ in range(900):  # Memory runs out at about 700.
-            crowd.callback(stalled_request().close)
+            crowd.callback(stalled_request(may_be_reset=True).close)
             edition += writer.publish(edition, lines) == OK
             writer.put(rng.randbytes(65_536))
 

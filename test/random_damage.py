@@ -4,9 +4,9 @@ import contextlib
 import random
 import shutil
 
-from support.client import Client, Publisher
-from support.damage import DOWN, damage, push_out_of_journal, running, update, was_logged
-from support.protocol import checksum, listed
+from support.client import Client, Publisher, update
+from support.damage import damage, push_out_of_journal, running, was_logged
+from support.protocol import DOWN, OK, checksum, listed
 
 # Small pieces share a block of the file, so damage to one can cost its neighbors too.
 SIZES = [16, 300, 4_000, 60_000, 65_536]
@@ -24,12 +24,18 @@ def publish(revisions, rng):
     push_out_of_journal(publisher, rng)
 
 
+def after_plan(reply):
+    """Returns what follows a plan that has one group with one move."""
+    assert reply[0] == ["OK", "1"]
+    return reply[3:]
+
+
 def is_served(log, region, edition, index, piece):
-    reply = update(f"WANT {region} {edition}", f"GOT {region} {edition} {index}")
-    if reply[2:] == [DOWN]:
+    reply = after_plan(update(f"WANT {region} {edition}", f"GOT {region} {edition} {index}"))
+    if reply == [DOWN]:
         assert was_logged(log, checksum(piece), region, f"edition {edition}", f"index {index}")
         return False
-    assert reply[2] == ["PIECE", region, str(index), piece]
+    assert reply[0] == ["PIECE", region, str(index), piece]
     log.read()  # A later piece may have been damaged.
     return True
 
@@ -39,7 +45,7 @@ def is_acknowledged(log, piece):
         if (reply := publisher.ask_put(piece)) == DOWN:
             assert publisher.line() == [] and was_logged(log, checksum(piece))
             return False
-        assert reply == ["OK"] and not was_logged(log, checksum(piece))
+        assert reply == OK and not was_logged(log, checksum(piece))
         return True
 
 
@@ -84,7 +90,7 @@ def check_damaged_list(rng):
     damage([bytes.fromhex(checksum(pieces[-1]))])
 
     with running() as log:
-        assert update(f"WANT {region} {edition}")[2:] == [DOWN]
+        assert after_plan(update(f"WANT {region} {edition}")) == [DOWN]
         assert was_logged(log, region, f"edition {edition}")
 
         # With REUSE, it's also needed as a source.

@@ -2,11 +2,10 @@
 """However heavy other people's requests are, a small update is complete within a second."""
 import contextlib
 import pathlib
-import socket
 import time
 
-from support.client import Client, Publisher, put_all, server
-from support.protocol import checksum_of_list, revision
+from support.client import Publisher, put_all, reply_to, server, start
+from support.protocol import END, moved, revision
 
 PIECES = [index.to_bytes(4, "big") for index in range(65_536)]
 BIG, SMALL = [f"b{at}" for at in range(8)], [f"s{at}" for at in range(900)]
@@ -39,21 +38,13 @@ def publish():
     publisher.publish(11, (line for name in HUBS for line in revision(name, SPOKES, PIECES[:1])))
 
 
-def start(lines):
-    client = Client()
-    client.socket.sendall("\n".join([*lines, "END\n"]).encode())
-    return client
-
-
 def check_alone():
     """The client closes its sending side, and still gets its reply."""
-    client = start(MANY_GROUPS)
-    client.socket.shutdown(socket.SHUT_WR)
-    expected = ["OK 900"]
+    expected = [["OK", "900"]]
     for at, name in enumerate(SMALL, 1):
-        move = f"MOVE {name} - 9 {len(name)} 1 {checksum_of_list([name.encode()])}"
-        expected += [f"GROUP {at}", f"{move} wished", f"COST {len(name)} 1"]
-    assert client.input.read().decode().splitlines() == [*expected, "END"]
+        move = moved(f"{name} - 9", [name.encode()])
+        expected += [["GROUP", str(at)], move, ["COST", str(len(name)), "1"]]
+    assert reply_to(*MANY_GROUPS, "END") == [*expected, END]
 
 
 def seconds_of(process):
@@ -64,7 +55,7 @@ def seconds_of(process):
 
 def check_quick(process, lines):
     began = seconds_of(process)
-    with contextlib.closing(start(["UPDATE", *lines])) as hiker:
+    with contextlib.closing(start("UPDATE", *lines, "END")) as hiker:
         assert hiker.line()[0] == "OK" and list(hiker.rest())[-1][0] == "READY"
     assert (seconds := seconds_of(process) - began) < 1, (lines, seconds)
 
@@ -73,7 +64,7 @@ def check_crowd(heavy, *updates):
     """60 callers send the heavy request and hang up. Hikers come at once, and for a while."""
     with server() as process:
         for _ in range(60):
-            start(heavy).close()
+            start(*heavy, "END").close()
         for _ in range(6):
             for lines in updates:
                 check_quick(process, lines)

@@ -1,11 +1,9 @@
-"""Damages a stopped server's data, and reads what its log and its hikers are then told."""
+"""Damages a stopped server's data, and reads what its log then says."""
 import contextlib
 import pathlib
 import signal
 
-from support.client import Client, server
-
-DOWN = ["ERR", "down"]
+from support.client import server
 
 
 @contextlib.contextmanager
@@ -34,18 +32,6 @@ def damage(targets):
                 found.add(target)
         path.write_bytes(contents)
     assert found == set(targets)
-
-
-def update(*lines):
-    """Returns all that a hiker is sent after the OK of a plan with one group."""
-    with contextlib.closing(Client()) as hiker:
-        assert hiker.ask("UPDATE", *lines, "END") == ["OK", "1"]
-        reply = []
-        for words in hiker.until_closed():
-            reply.append(words)
-            if words == ["END"]:
-                break
-        return reply
 
 
 def was_logged(log, *parts):

@@ -3,8 +3,7 @@ import contextlib
 import shutil
 
 from support.client import TOKEN, Client, server
-
-OK, BUSY = ["OK"], ["ERR", "busy"]
+from support.protocol import BUSY, OK
 
 
 @contextlib.contextmanager
@@ -23,12 +22,14 @@ def regions(count, pieces):
     return [line for at in range(count) for line in (f"REGION r{at}", *pieces)]
 
 
-def stalled_request():
+def stalled_request(may_be_reset=False):
     """Returns a client whose request holds memory, never ends, and is too short to be refused."""
     client = Client()
-    lines = ["PLAN", *(f"GOT {at:x<64} 1 1" for at in range(990))]
-    with contextlib.suppress(ConnectionError):
-        client.socket.sendall("".join(f"{line}\n" for line in lines).encode())
+    try:
+        client.send("PLAN", *(f"GOT {at:x<64} 1 1" for at in range(990)))
+    except ConnectionError:
+        if not may_be_reset:
+            raise
     return client
 
 
