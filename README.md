@@ -227,7 +227,7 @@ If a piece is damaged on disk, a hiker's UPDATE ends with `ERR down` at that pie
 
 A piece that the device is told to copy isn't read, so that damage doesn't matter to it. With REUSE, a damaged list of pieces is `ERR down` in a PLAN too, even if it's only a source's, such as a neighbor's.
 
-A PUT doesn't mend it, and the cure is a backup. Small pieces that are stored next to it may be lost with it, and the store warns that a damaged file will in time stop writes. Some damage keeps the server from starting, with exit code 4.
+A PUT doesn't mend a damaged piece, and the cure is a backup. Small pieces that are stored next to it may be lost with it, and the store warns that a damaged file will in time stop writes. Some damage keeps the server from starting, with exit code 4.
 
 **PLAN and PUBLISH don't read the pieces,** so an edition may list a damaged one. To check the pieces, send them again: each `OK` is a sound one, and after an `ERR down`, connect again and go on. Restart the server first, or a piece that was used lately may be checked in memory and not on disk. Sending an edition again checks its lists of pieces in the same way.
 
